@@ -64,10 +64,9 @@ fn next_closed(opened: [Door], from: Door, side: Side) -> Door? {
 }
 
 // The host goes to the next closed door ahead, and turns round when there isn't one.
-pub fn Stage.next_stop(self) -> Door {
-  next_closed(@opened, @host, @heading)
-    else next_closed(@opened, @host, @heading.opposite())
-    else panic("two doors are always closed")
+pub fn Stage.next_stop(self) -> Door? {
+  ahead = next_closed(@opened, @host, @heading)
+  if ahead is not none { ahead } else { next_closed(@opened, @host, @heading.opposite()) }
 }
 
 // The spotlight goes from left to right, and then starts again.
@@ -110,7 +109,7 @@ pub fn Stage.begin(edit self, move: Move, now: Int) {
 }
 
 fn Stage.walk_on(edit self) {
-  stop = @next_stop()
+  stop = @next_stop() else panic("two doors are always closed")
   if not @is_open(@host) { @passes += 1 }
   @heading = if stop > @host { :right } else { :left }
   @came_from = @host
