@@ -98,7 +98,7 @@ pub fn Stage.move_spotlight(edit self, now: Int) {
 }
 
 pub fn Stage.begin(edit self, move: Move, now: Int) {
-  require move != :open or @may_open()
+  proved require move != :open or @may_open()
   claim @opened == if move == :open { old @opened + [old @host] } else { old @opened }
   claim @pick == old @pick
 
@@ -117,7 +117,7 @@ fn Stage.walk_on(edit self) {
 }
 
 fn Stage.open_door(edit self, now: Int) {
-  require @may_open()
+  proved require @may_open()
 
   @opened.push(@host)
   @passes = 0

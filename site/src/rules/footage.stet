@@ -1,0 +1,9 @@
+// A recording of a round from the player's seat. It has no trace of where the prize is, and it's
+// all that the replay's odds are worked out from.
+import ./stage { Stage }
+
+// The stage just after something changed. That's either the host beginning `stage.move`, or the
+// spotlight moving on.
+pub data Shot { at: Int, is_new_move: Bool, stage: Stage }
+
+pub data Footage { opening_stage: Stage, shots: List<Shot> = [] }

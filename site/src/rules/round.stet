@@ -1,0 +1,118 @@
+// One round, from the player's first pick to their one press. Only this file can read where the
+// prize is, and it tells nobody but the host's dice until the round is over.
+import random
+import ./doors { Door }
+import ./footage { Footage, Shot }
+import ./habits { Habits, certain }
+import ./stage { Stage, entrance_ms, spotlight_ms }
+
+// How long the player has to decide once there are only two doors.
+pub const last_call_ms = 6000
+
+pub type Ending = switched | stayed | timed_out
+
+pub data Outcome { ending: Ending, choice: Door, prize_door: Door, stake: Int }
+
+pub fn Outcome.is_win(self) -> Bool { @choice == @prize_door }
+
+pub fn Outcome.winnings(self) -> Int {
+  if @is_win() { @stake } else { 0 }
+}
+
+pub type Round {
+  prize_door: Door,
+  dice: random.Rng,
+  pub readonly habits: Habits,
+  pub readonly stage: Stage,
+  pub readonly footage: Footage,
+  pub readonly clock: Int = 0,
+  pub readonly outcome: Outcome? = none,
+}
+  // The host never opens the prize's door. A Stage's own claims say the same of the player's.
+  claim not @stage.is_open(@prize_door)
+  // A round ends on a closed door, and is judged by the real prize at its value just then.
+  claim if @outcome is some(outcome) {
+    not @stage.is_open(outcome.choice)
+      and outcome.prize_door == @prize_door
+      and outcome.stake == @stage.prize()
+  }
+  // The prize never moves, and nor do the host's habits or the player's first pick.
+  claim every method { @prize_door == old @prize_door }
+  claim every method { @habits == old @habits and @stage.pick == old @stage.pick }
+  // There's only one switch, since nothing changes a round that's over.
+  claim every method {
+    if old @outcome is not none { identical(self, old self) }
+  }
+
+pub spec fn Round.hides_prize_at(self, door: Door) -> Bool { @prize_door == door }
+
+pub fn Round.new(habits: Habits, prize_door: Door, pick: Door, seed: Int) -> Round {
+  claim result.habits == habits and result.hides_prize_at(prize_door)
+  claim result.stage.pick == pick and not result.is_over()
+
+  stage = Stage(pick)
+  footage = Footage { opening_stage: stage }
+  Round { prize_door, dice: random.new(seed), habits, stage, footage }
+}
+
+pub fn Round.is_over(self) -> Bool { @outcome is not none }
+
+// The spotlight is dark while the host comes on, so a double click on a door can't spend the
+// switch.
+pub fn Round.can_press(self) -> Bool { not @is_over() and @clock >= entrance_ms }
+
+// Switches to the door in the spotlight, and ends the round at the prize's present value.
+pub fn Round.press(edit self) {
+  claim @is_over() == (old @is_over() or old @clock >= entrance_ms)
+  claim if old @can_press() { @outcome?.choice == old @stage.spotlight }
+  claim identical(@stage, old @stage)
+
+  if not @can_press() { return }
+  @finish(if @stage.spotlight == @stage.pick { :stayed } else { :switched }, @stage.spotlight)
+}
+
+// Plays out everything that's due in the next `ms` milliseconds.
+pub fn Round.advance(edit self, ms: Int) {
+  require ms >= 0
+
+  until = @clock + ms
+  while not @is_over() {
+    due = min(@host_due(), @spotlight_due())
+    @clock = min(due, until)
+    if due > until { return }
+    if due == @host_due() { @cue_host() } else { @cue_spotlight() }
+  }
+}
+
+// The time that's left to decide, once the host has opened all that he can.
+pub fn Round.last_call_left(self) -> Int? {
+  if @stage.is_last_call() { @host_due() - @clock } else { none }
+}
+
+fn Round.host_due(self) -> Int {
+  @stage.move_since + if @stage.is_last_call() { last_call_ms } else { @stage.move_ms() }
+}
+
+fn Round.spotlight_due(self) -> Int { @stage.spotlight_since + spotlight_ms }
+
+fn Round.cue_host(edit self) {
+  proved require not @is_over()
+
+  if @stage.is_last_call() { return @finish(:timed_out, @stage.pick) }
+  move = @habits.choose(@stage, @prize_door, @dice.below(certain))
+  @stage.begin(move, @clock)
+  @footage.shots.push(Shot { at: @clock, is_new_move: true, stage: @stage })
+}
+
+fn Round.cue_spotlight(edit self) {
+  proved require not @is_over()
+
+  @stage.move_spotlight(@clock)
+  @footage.shots.push(Shot { at: @clock, is_new_move: false, stage: @stage })
+}
+
+fn Round.finish(edit self, ending: Ending, choice: Door) {
+  proved require not @is_over() and not @stage.is_open(choice)
+
+  @outcome = Outcome { ending, choice, prize_door: @prize_door, stake: @stage.prize() }
+}
