@@ -1,4 +1,5 @@
 import ./doors { Door }
+import ./footage { Footage, Shot }
 import ./stage { Move, Stage }
 
 // Reads moves that are written a letter each: walk, pause, linger, open, and < or > for a glance.
@@ -20,4 +21,17 @@ pub fn stage_after(pick: Door, script: Str) -> Stage {
   for move in moves_of(script) { stage.begin(move, 0) }
 
   stage
+}
+
+// Each move begins as the one before it ends. The spotlight only moves if its door opens.
+pub fn footage_of(pick: Door, script: Str) -> Footage {
+  var stage = Stage(pick)
+  var footage = Footage { opening_stage: stage }
+  for move in moves_of(script) {
+    at = stage.move_since + stage.move_ms()
+    stage.begin(move, at)
+    footage.shots.push(Shot { at, is_new_move: true, stage })
+  }
+
+  footage
 }

@@ -1,0 +1,57 @@
+// The odds at every moment of a round. They're worked out from the footage and the host's habits,
+// and neither this file nor any that it imports can reach the prize.
+import ./doors { Door }
+import ./footage { Footage, Shot }
+import ./habits { Habits }
+import ./odds { Odds }
+import ./stage { Stage }
+
+// What could be seen and what could be known, from the time `at` until the next reading.
+pub data Reading { at: Int, is_new_move: Bool, stage: Stage, odds: Odds }
+
+// What choosing a door now would pay on average, in dollars.
+pub fn Reading.worth(self, door: Door) -> F64 { @odds.of(door) * F64(@stage.prize()) }
+
+fn Reading.after(self, habits: Habits, shot: Shot) -> Reading {
+  odds = if shot.is_new_move { @odds.after(habits, @stage, shot.stage.move) } else { @odds }
+  Reading { at: shot.at, is_new_move: shot.is_new_move, stage: shot.stage, odds }
+}
+
+pub type Replay { pub readonly readings: List<Reading>, pub readonly length: Int }
+  claim @readings.size > 0
+
+pub fn Replay.new(habits: Habits, footage: Footage, length: Int) -> Replay {
+  // There's no hindsight. The odds start even, and each reading comes from the one before it and
+  // from one more shot.
+  claim result.readings.size == footage.shots.size + 1
+  claim identical(result.readings[0].odds, Odds.even())
+  claim every i, shot in footage.shots {
+    identical(result.readings[i + 1], result.readings[i].after(habits, shot))
+  }
+
+  first = Reading { at: 0, is_new_move: false, stage: footage.opening_stage, odds: Odds.even() }
+  var readings: List<Reading> = [first]
+  for i, shot in footage.shots { readings.push(readings[i].after(habits, shot)) }
+
+  Replay { readings, length }
+}
+
+pub fn Replay.reading_at(self, ms: Int) -> Reading {
+  @readings.last_where(reading => reading.at <= ms) else @readings[0]
+}
+
+pub fn Replay.final_reading(self) -> Reading { @readings[@readings.size - 1] }
+
+// The moment at which a press would have paid most on average, for the door that was lit then.
+pub fn Replay.best_offer(self) -> Reading {
+  var best = @final_reading()
+
+  // The spotlight is dark for the first reading, and one that's replaced at once was never shown.
+  for i in reverse 1..@readings.size - 1 {
+    reading = @readings[i]
+    if reading.at == @readings[i + 1].at { continue }
+    if reading.worth(reading.stage.spotlight) > best.worth(best.stage.spotlight) { best = reading }
+  }
+
+  best
+}

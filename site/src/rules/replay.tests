@@ -1,0 +1,56 @@
+import ./doors { all_doors }
+import ./helpers { footage_of }
+import ./round { Round }
+
+const nervous = Habits { pausing: :slows, opening: :whim, glancing: :steady }
+
+fn played_out(habits: Habits, prize: Door, pick: Door, seed: Int, ms: Int) -> Replay {
+  var round = Round(habits, prize, pick, seed)
+  round.advance(ms)
+  Replay(habits, round.footage, round.clock)
+}
+
+test "the odds add up to one, and rule out just the open doors" (
+  habits: Habits,
+  prize: Door,
+  pick: Door,
+  seed: Int,
+) {
+  set_time_limit(120s)
+  for reading in played_out(habits, prize, pick, seed, 3_600_000).readings {
+    expect (all_doors.sum(door => reading.odds.of(door)) - 1.0).abs() < 1e-9
+    expect all_doors.all(door => (reading.odds.of(door) == 0.0) == reading.stage.is_open(door))
+  }
+}
+
+test "what happens later never changes the odds of an earlier moment" (habits: Habits, ms: u16) {
+  cut_short = played_out(habits, 4, 9, 1, ms)
+  expect played_out(habits, 4, 9, 1, 70_000).reading_at(ms) == cut_short.final_reading()
+}
+
+test "rounds that look the same get the same odds, wherever their prizes are" {
+  var alike = 0
+  for seed in 0..100 {
+    one = played_out(nervous, 7, 3, seed, 4000)
+    other = played_out(nervous, 11, 3, seed, 4000)
+    if one.readings.map(it => it.stage) != other.readings.map(it => it.stage) { continue }
+    alike += 1
+    expect one == other
+  }
+
+  expect alike > 50
+}
+
+test "a clue counts from the moment that it shows" {
+  replay = Replay(nervous, footage_of(7, "p"), 2000)
+  expect replay.reading_at(1399).odds == Odds.even()
+  expect (replay.reading_at(1400).worth(1) - 12_000.0 * 74.0 / 210.0).abs() < 1e-6
+}
+
+test "the best offer is for the door that was lit, and not for the favorite" {
+  // The long pause makes door 1 a strong favorite, but the spotlight has left it by then.
+  var footage = footage_of(7, "pl")
+  footage.shots[1].stage.move_spotlight(2300)
+  best = Replay(nervous, footage, 3000).best_offer()
+  expect best.at == 1400 and best.stage.spotlight == 1
+}
