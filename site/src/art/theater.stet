@@ -1,0 +1,20 @@
+// The whole stage, drawn from a Scene.
+import ../rules/doors { all_doors }
+import ./doorway { Doorway }
+import ./scene { Scene, door_x, width }
+import ./set { Backdrop, Curtains, Spotlight }
+
+pub view Theater(scene: Scene) {
+  <svg
+    class="theater"
+    viewBox="0 0 {width} 440"
+    preserveAspectRatio="none"
+    role="img"
+    aria-label="The stage, with {scene.opened.size} of its 12 doors open"
+  >
+    <Backdrop/>
+    if scene.spotlight is some(lit) { <Spotlight x={door_x(lit)}/> }
+    for door in all_doors { <Doorway door={door} scene={scene}/> }
+    <Curtains/>
+  </svg>
+}
