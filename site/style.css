@@ -34,3 +34,26 @@
 body {
   background: radial-gradient(90rem 36rem at 50% 0, #34174d, transparent) no-repeat var(--night);
 }
+
+/* The page is no wider than lets the stage and its controls fit the window's height. */
+.studio {
+  display: grid;
+  grid-template-columns: minmax(0, 1fr);
+  gap: 0.8rem;
+  max-width: clamp(58rem, (100dvh - 23rem) * 2.73, 84rem);
+  margin-inline: auto;
+  padding: 0.7rem 1rem 1rem;
+  background: none;
+}
+
+h1, h2, h3, hgroup p { margin: 0; }
+h1 { color: var(--gold); font-size: 1.6rem; font-style: italic; font-weight: 800; }
+h2 { font-size: 1.2rem; }
+
+.proscenium { position: relative; overflow: hidden; border-radius: var(--radius); }
+.panel { padding: 0.9rem 1rem; border: 1px solid var(--line); border-radius: var(--radius); background: var(--panel); }
+
+@media (max-width: 640px) {
+  .studio { padding-inline: 0.5rem; }
+  h1 { font-size: 1.15rem; }
+}

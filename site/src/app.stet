@@ -1,8 +1,8 @@
-import ./rehearsal { Rehearsal }
+import ./lobby { Lobby }
 
 view Page() {
-  <main class="dark">
+  <main class="studio dark">
     <h1>"The Host Hesitates"</h1>
-    <Rehearsal host={:monty}/>
+    <Lobby/>
   </main>
 }

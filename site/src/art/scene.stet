@@ -4,10 +4,21 @@ import ../rules/stage { Stage, entrance_ms }
 
 pub const width = 1200.0
 pub const door_spacing = 90.0
+const wings_x = -50.0
 
 pub fn door_x(door: Door) -> F64 { 105.0 + door_spacing * F64(door - 1) }
 
+pub type Gesture = stand | walk | ponder | sweat | present | look_left | look_right | cheer | shrug
+
+pub data Pose {
+  x: F64 = 600.0,
+  gesture: Gesture = :stand,
+  // Which way his face is turned: -1 for left, 0 for the audience and 1 for right.
+  turn: Int = 0,
+}
+
 pub data Scene {
+  pose: Pose = Pose {},
   opened: List<Door> = [],
   // The player's door.
   held: Door? = none,
@@ -18,8 +29,26 @@ pub data Scene {
 
 pub fn Scene.during(stage: Stage, clock: Int) -> Scene {
   Scene {
+    pose: pose_during(stage, clock),
     opened: stage.opened,
     held: stage.pick,
     spotlight: if clock >= entrance_ms { stage.spotlight } else { none },
+  }
+}
+
+fn pose_during(stage: Stage, clock: Int) -> Pose {
+  x = door_x(stage.host)
+  progress = F64(clock - stage.move_since) / F64(stage.move_ms())
+  match stage.move {
+    :walk => {
+      from = stage.came_from.map(door => door_x(door)) else wings_x
+      turn = if stage.heading == :left { -1 } else { 1 }
+      Pose { x: from + (x - from) * progress, gesture: :walk, turn }
+    }
+    :pause => Pose { x, gesture: :ponder }
+    :linger => Pose { x, gesture: :sweat }
+    :open => Pose { x, gesture: if progress > 1.0 { :stand } else { :present } }
+    :glance_left => Pose { x, gesture: :look_left, turn: -1 }
+    :glance_right => Pose { x, gesture: :look_right, turn: 1 }
   }
 }

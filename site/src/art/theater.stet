@@ -1,10 +1,12 @@
 // The whole stage, drawn from a Scene.
 import ../rules/doors { all_doors }
+import ../rules/hosts { Host }
 import ./doorway { Doorway }
+import ./figure { Figure }
 import ./scene { Scene, door_x, width }
 import ./set { Backdrop, Curtains, Spotlight }
 
-pub view Theater(scene: Scene) {
+pub view Theater(host: Host, scene: Scene) {
   <svg
     class="theater"
     viewBox="0 0 {width} 440"
@@ -15,6 +17,7 @@ pub view Theater(scene: Scene) {
     <Backdrop/>
     if scene.spotlight is some(lit) { <Spotlight x={door_x(lit)}/> }
     for door in all_doors { <Doorway door={door} scene={scene}/> }
+    <Figure host={host} pose={scene.pose}/>
     <Curtains/>
   </svg>
 }

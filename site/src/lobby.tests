@@ -11,3 +11,14 @@ test "the first screen shows a round in progress, with goats but no prize" {
   expect tab.count(css(".goat")) == tab.count(css(".doorway.open")) > 0
   expect tab.count(css(".lit")) == 1 and tab.count(css(".trophy")) == 0
 }
+
+test "choosing a host puts him on the stage, and lists his habits" {
+  tab = open_tab("/")
+  tab.click("Lazy Lou")
+  expect tab.count(css(".host.as-lou")) == 1
+  expect tab.texts(css(".dossier strong"))
+    == ["Slows near the prize", "Prefers the closest goat", "Glances toward the prize"]
+
+  tab.click("The Stranger")
+  expect tab.is_visible("His pauses mean something")
+}

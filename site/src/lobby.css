@@ -1,0 +1,36 @@
+.lobby { display: grid; grid-template-columns: 1fr 23rem; gap: 1.5rem; }
+section { display: grid; gap: 0.75rem; align-content: space-between; }
+.pitch { margin: 0; font-size: 1.25rem; line-height: 1.35; }
+.pitch strong { color: var(--gold); }
+
+.cast { display: grid; grid-template-columns: repeat(6, 1fr); gap: 0.6rem; }
+.host-card {
+  display: grid;
+  gap: 0.15rem;
+  justify-items: center;
+  padding: 0.7rem 0.2rem;
+  border: 2px solid var(--line);
+  border-radius: var(--radius);
+  background: var(--panel);
+  text-align: center;
+}
+.host-card:hover { border-color: var(--haze); }
+.host-card[aria-pressed="true"] { border-color: var(--gold); background: #3d2150; }
+.frame {
+  width: min(5rem, 85%);
+  overflow: hidden;
+  border-radius: 3rem 3rem 0.6rem 0.6rem;
+  background: linear-gradient(#7a4a96, #4b2768);
+}
+.name { font-size: 0.9rem; font-weight: 700; white-space: nowrap; }
+
+@media (max-width: 900px) {
+  .lobby { grid-template-columns: 1fr; }
+}
+
+@media (max-width: 640px) {
+  .pitch { font-size: 1rem; }
+  .cast { grid-template-columns: repeat(3, 1fr); }
+  .host-card { padding-block: 0.4rem; }
+  .frame { width: 2.8rem; }
+}

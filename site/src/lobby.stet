@@ -1,0 +1,38 @@
+// The first screen, where the player sizes up the hosts and chooses one.
+import ./art/figure { Portrait }
+import ./dossier { Dossier }
+import ./rehearsal { Rehearsal }
+import ./rules/hosts { Host, known_habits }
+
+var chosen = Host.monty
+
+pub view Lobby() {
+  <div class="proscenium"><Rehearsal key={@chosen.name} host={@chosen}/></div>
+  <div class="lobby">
+    <section>
+      <p class="pitch">
+        "One door hides the prize, and he knows which. " <strong>"Read his pauses"</strong>
+        ", then spend your one switch before the goats eat the money."
+      </p>
+      <div class="cast" role="group" aria-label="Choose a host">
+        for host in Host.all { <HostCard host={host}/> }
+      </div>
+    </section>
+    <section class="panel">
+      <hgroup><h2>{@chosen.full_name}</h2><p>{@chosen.patter}</p></hgroup>
+      <Dossier habits={known_habits(@chosen)}/>
+    </section>
+  </div>
+}
+
+view HostCard(host: Host) {
+  <button
+    class="plain host-card"
+    aria-label={host.full_name}
+    aria-pressed={host == @chosen}
+    on.click={@chosen = host}
+  >
+    <span class="frame"><Portrait host={host}/></span>
+    <span class="name">{host.first_name}</span>
+  </button>
+}
