@@ -1,6 +1,7 @@
 // The first screen, where the player sizes up the hosts and chooses one.
 import ./art/figure { Portrait }
 import ./dossier { Dossier }
+import ./game
 import ./rehearsal { Rehearsal }
 import ./rules/hosts { Host, known_habits }
 
@@ -21,6 +22,9 @@ pub view Lobby() {
     <section class="panel">
       <hgroup><h2>{@chosen.full_name}</h2><p>{@chosen.patter}</p></hgroup>
       <Dossier habits={known_habits(@chosen)}/>
+      <button class="primary large" autofocus on.click={game.start(@chosen)}>
+        "Play against {@chosen.first_name}"
+      </button>
     </section>
   </div>
 }

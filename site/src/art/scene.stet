@@ -1,5 +1,6 @@
 // What to draw on the stage at one instant, in the drawing's own units.
 import ../rules/doors { Door }
+import ../rules/round { Outcome }
 import ../rules/stage { Stage, entrance_ms }
 
 pub const width = 1200.0
@@ -34,6 +35,23 @@ pub fn Scene.during(stage: Stage, clock: Int) -> Scene {
     held: stage.pick,
     spotlight: if clock >= entrance_ms { stage.spotlight } else { none },
   }
+}
+
+// The choice has been made, and its door is still shut.
+pub fn Scene.in_suspense(stage: Stage, clock: Int, choice: Door) -> Scene {
+  pose = Pose { x: pose_during(stage, clock).x }
+  Scene { pose, opened: stage.opened, held: choice, spotlight: choice }
+}
+
+// The player opens their door, and if that's a goat's, the prize is shown too.
+pub fn Scene.revealed(stage: Stage, clock: Int, outcome: Outcome) -> Scene {
+  var scene = Scene.in_suspense(stage, clock, outcome.choice)
+  scene.opened.push(outcome.choice)
+  if not outcome.is_win() { scene.opened.push(outcome.prize_door) }
+  scene.prize_door = outcome.prize_door
+  scene.spotlight = outcome.prize_door
+  scene.pose.gesture = if outcome.is_win() { :cheer } else { :shrug }
+  scene
 }
 
 fn pose_during(stage: Stage, clock: Int) -> Pose {

@@ -42,7 +42,7 @@ pub fn Contest.is_between_rounds(self) -> Bool { @rounds.last()?.is_over() else 
 
 pub fn Contest.is_over(self) -> Bool { @rounds.size == round_count and @is_between_rounds() }
 
-pub fn Contest.winnings(self) -> Int { @rounds.sum(round => round.outcome?.winnings() else 0) }
+pub fn Contest.winnings(self) -> Int { @rounds.sum(round => round.winnings()) }
 
 // Begins the next round with the player's first pick. It does nothing while a round is under way.
 pub fn Contest.pick(edit self, door: Door) {

@@ -57,6 +57,8 @@ pub fn Round.new(habits: Habits, prize_door: Door, pick: Door, seed: Int) -> Rou
 
 pub fn Round.is_over(self) -> Bool { @outcome is not none }
 
+pub fn Round.winnings(self) -> Int { @outcome?.winnings() else 0 }
+
 // The spotlight is dark while the host comes on, so a double click on a door can't spend the
 // switch.
 pub fn Round.can_press(self) -> Bool { not @is_over() and @clock >= entrance_ms }

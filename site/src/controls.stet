@@ -1,0 +1,75 @@
+// The middle of the console: what the player is asked to do next.
+import ./game
+import ./rules/round { Outcome, Round }
+import ./words { dollars }
+
+pub view Controls(round: Round?) {
+  <section class="controls">
+    match round {
+      none => <Pick/>
+      some(current) => match current.outcome {
+        none => <Buzzer round={current}/>
+        some(outcome) if game.phase == :drumroll => <Drumroll outcome={outcome}/>
+        some(outcome) => <Result outcome={outcome}/>
+      }
+    }
+  </section>
+}
+
+view Pick() {
+  <h2>"Pick a door"</h2>
+  <p>"Any will do for now. You'll get one switch."</p>
+  <button class="large" autofocus on.click={game.pick_at_random()}>"Pick for me"</button>
+}
+
+view Buzzer(round: Round) {
+  live lit = round.stage.spotlight
+
+  // A press counts as the finger comes down. The click is for keyboards and screen readers.
+  <button
+    class="plain buzzer"
+    class.stay={@lit == round.stage.pick}
+    disabled={not round.can_press()}
+    autofocus={round.can_press()}
+    on.pointerdown={if event.button == 0 { game.press() }}
+    on.click={game.press()}
+  >
+    if not round.can_press() {
+      "Here he comes…"
+    } else if @lit == round.stage.pick {
+      "Stay with door {@lit}"
+    } else {
+      "Switch to door {@lit}"
+    }
+  </button>
+  if round.last_call_left() is some(ms) {
+    <p class="last-call">"Last call! You keep door {round.stage.pick} in {ms.ceil_div(1000)}…"</p>
+  } else {
+    <p>"One press locks in the lit door, and the prize."</p>
+  }
+}
+
+view Drumroll(outcome: Outcome) {
+  <h2 role="status">
+    match outcome.ending {
+      :switched => "You switch to door {outcome.choice}…"
+      :stayed => "You stay with door {outcome.choice}…"
+      :timed_out => "Time's up! You keep door {outcome.choice}…"
+    }
+  </h2>
+}
+
+view Result(outcome: Outcome) {
+  <div role="status">
+    if outcome.is_win() {
+      <h2 class="won">"You win {dollars(outcome.stake)}!"</h2>
+      <p>"The prize was behind door {outcome.prize_door}."</p>
+    } else {
+      <h2>"It's a goat."</h2>
+      <p>"You chose door {outcome.choice}, and the prize was behind door {outcome.prize_door}."</p>
+    }
+  </div>
+  <div class="row">
+    <button class="large" autofocus on.click={game.move_on()}>"Next round"</button>
+  </div>
+}

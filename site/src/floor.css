@@ -1,0 +1,35 @@
+.console { display: grid; grid-template-columns: 1fr 1.15fr 1fr; gap: 0.8rem; min-height: 10.5rem; }
+.habits { display: grid; align-content: center; }
+
+.door-buttons { position: absolute; inset: 22% 0 38%; }
+.door-buttons button { height: 100%; border-radius: 3rem 3rem 0.4rem 0.4rem; cursor: pointer; }
+.door-buttons button:is(:hover, :focus-visible) {
+  background: #5fe0c833;
+  box-shadow: 0 0 1.5rem #5fe0c8aa;
+}
+
+.meter { display: grid; grid-template-columns: auto 1fr; gap: 0.4rem 1rem; align-content: center; }
+small { display: block; color: var(--haze); }
+.next-prize { grid-column: 1 / -1; }
+.prize {
+  display: block;
+  min-width: 7ch;
+  color: var(--gold);
+  font: 800 2.1rem/1.1 var(--font-heading);
+  animation: drop 500ms ease-out;
+}
+.ladder { display: flex; gap: 3px; align-items: end; height: 4rem; }
+.ladder span { flex: 1; border-radius: 2px; background: #8a6a34; }
+.ladder .current { background: var(--gold); }
+.ladder .spent { background: var(--line); }
+
+@keyframes drop {
+  from { color: var(--rose); translate: 0 -0.4rem; }
+}
+
+@media (max-width: 900px) {
+  .console { grid-template-columns: 1fr; }
+  .habits { order: 1; }
+  .prize { font-size: 1.7rem; }
+  .ladder { height: 2.8rem; }
+}

@@ -1,0 +1,70 @@
+// The studio floor, where a round is played.
+import ./art/scene { Scene }
+import ./art/theater { Theater }
+import ./controls { Controls }
+import ./dossier { Dossier }
+import ./game { Phase }
+import ./rules/doors { Reveals, all_doors, last_reveal, prize_after }
+import ./rules/hosts { known_habits }
+import ./rules/round { Round }
+import ./words { dollars }
+
+fn scene_of(round: Round, phase: Phase) -> Scene {
+  match round.outcome {
+    some(outcome) if phase == :result => Scene.revealed(round.stage, round.clock, outcome)
+    some(outcome) => Scene.in_suspense(round.stage, round.clock, outcome.choice)
+    none => Scene.during(round.stage, round.clock)
+  }
+}
+
+pub view Floor() {
+  live host = game.contest.host
+  live round = if game.phase == :picking { none } else { game.contest.rounds.last() }
+
+  <div class="proscenium">
+    <Theater host={@host} scene={@round.map(round => scene_of(round, game.phase)) else Scene {}}/>
+    if game.phase == :picking { <DoorButtons/> }
+  </div>
+  <div class="console">
+    <section class="panel habits" aria-label="{@host.first_name}'s habits">
+      <Dossier habits={known_habits(@host)}/>
+    </section>
+    <Controls round={@round}/>
+    <PrizeMeter reveals={@round?.stage.reveals() else 0}/>
+  </div>
+}
+
+view DoorButtons() {
+  <div class="door-columns door-buttons">
+    for door in all_doors {
+      <button class="plain" aria-label="Pick door {door}" on.click={game.pick(door)}></button>
+    }
+  </div>
+}
+
+view PrizeMeter(reveals: Reveals) {
+  <section class="panel meter" aria-label="The prize">
+    <div>
+      <small>"The prize"</small>
+      <strong class="prize" key={reveals}>{dollars(prize_after(reveals))}</strong>
+    </div>
+    <div class="ladder" aria-hidden="true">
+      for step in 0..=last_reveal {
+        <span
+          class.spent={step < reveals}
+          class.current={step == reveals}
+          style.height="{prize_after(step) * 100 / prize_after(0)}%"
+        ></span>
+      }
+    </div>
+    <small class="next-prize">
+      if game.phase is :drumroll | :result {
+        "Locked in after {reveals.with_noun("goat", "goats")}."
+      } else if reveals < last_reveal {
+        "The next goat cuts it to {dollars(prize_after(reveals + 1))}."
+      } else {
+        "That was the last goat."
+      }
+    </small>
+  </section>
+}

@@ -1,0 +1,85 @@
+import test_tabs { css, wait }
+import ./helpers { doors_with, open_game, start_round, switch_to, text_of, wait_until }
+
+with test_tabs
+
+test "the button names the lit door, and a press takes it" {
+  tab = start_round(7)
+  expect doors_with(tab, "held") == [7]
+  wait_until(() => doors_with(tab, "lit") == [3])
+  tab.click("Switch to door 3")
+  expect tab.is_visible("You switch to door 3…") and doors_with(tab, "held") == [3]
+
+  // Nothing gives the answer away during the drumroll.
+  expect doors_with(tab, "winner") == [] and not doors_with(tab, "open").has(3)
+  wait(1600ms)
+  expect doors_with(tab, "open").has(3) and tab.count(css(".winner .trophy")) == 1
+}
+
+test "a press on your own door stays with it" {
+  tab = start_round(4)
+  wait_until(() => doors_with(tab, "lit") == [4])
+  tab.click("Stay with door 4")
+  expect tab.is_visible("You stay with door 4…")
+}
+
+test "the switch happens as the finger comes down, however long it's held" {
+  tab = start_round(7)
+  wait_until(() => doors_with(tab, "lit") == [3])
+  tab.point_at(css(".buzzer"), 20.0, 20.0)
+  tab.pointer_down()
+  wait(1s)
+  tab.pointer_up()
+  expect doors_with(tab, "held") == [3]
+}
+
+test "pressing too early or twice doesn't spend or change the switch" {
+  tab = start_round(7)
+  tab.press("space")
+  expect tab.is_disabled("Here he comes…") and doors_with(tab, "lit") == []
+
+  wait_until(() => doors_with(tab, "lit") == [3])
+  tab.press("space")
+  wait(600ms)
+  tab.press("space")
+  expect tab.is_visible("You switch to door 3…")
+}
+
+test "holding Enter down after picking doesn't spend the switch" {
+  tab = open_game()
+  tab.click("Play against Monty")
+  tab.key_down("enter")
+  wait(2s)
+  tab.key_repeat("enter")
+  expect tab.count(css(".buzzer")) == 1 and tab.is_focused(css(".buzzer"))
+}
+
+test "the prize falls with each goat, and a player who waits keeps their door" {
+  tab = start_round(7)
+  prizes = "12,000 11,000 10,000 9,000 7,500 6,000 4,500 3,000 2,000 1,000 500".words().list()
+  for goats, prize in prizes {
+    wait_until(() => tab.count(css(".goat")) == goats)
+    expect text_of(tab, ".prize") == "${prize}"
+    if prizes.get(goats + 1) is some(next) {
+      expect text_of(tab, ".next-prize") == "The next goat cuts it to ${next}."
+    }
+  }
+
+  opened_by_host = doors_with(tab, "open")
+  expect tab.is_visible("Last call! You keep door 7 in 6…")
+  wait(6100ms)
+  expect tab.is_visible("Time's up! You keep door 7…")
+  wait(1600ms)
+  expect not opened_by_host.has(7) and not opened_by_host.has(doors_with(tab, "winner")[0])
+}
+
+test "the result says where the prize was" {
+  tab = start_round(7)
+  switch_to(tab, 7)
+  prize_door = doors_with(tab, "winner")[0]
+  expect prize_door != 7
+  expect tab.is_visible("You chose door 7, and the prize was behind door {prize_door}.")
+  expect text_of(tab, ".winnings") == "$0"
+  tab.click("Next round")
+  expect text_of(tab, ".round-number") == "Round 2 of 5" and doors_with(tab, "open") == []
+}

@@ -1,0 +1,40 @@
+import test_tabs { BrowserTab, css, open_tab, wait }
+
+// Each frame is then the longest that the game allows, so the tests run as few as they can.
+pub const frame = 100ms
+
+pub fn open_game() -> BrowserTab {
+  tab = open_tab("/")
+  tab.set_frame_rate(10)
+  tab
+}
+
+pub fn start_round(pick: Int) -> BrowserTab {
+  tab = open_game()
+  tab.click("Play against Monty")
+  tab.click("Pick door {pick}")
+  tab
+}
+
+pub fn text_of(tab: BrowserTab, selector: Str) -> Text { tab.texts(css(selector)).join("|") }
+
+// The numbers of the doors that have a class, such as "open".
+pub fn doors_with(tab: BrowserTab, class: Str) -> List<Int> {
+  tab.texts(css(".doorway.{class} .door-number")).filter_map(number => number.to_int())
+}
+
+pub fn wait_until(condition: fn() -> Bool) {
+  for _ in 0..3000 {
+    if condition() { return }
+    wait(frame)
+  }
+
+  panic("it didn't happen in five minutes")
+}
+
+// Presses when the spotlight reaches a door, and waits for the result.
+pub fn switch_to(tab: BrowserTab, door: Int) {
+  wait_until(() => doors_with(tab, "lit") == [door])
+  tab.press("space")
+  wait(1600ms)
+}

@@ -1,0 +1,8 @@
+header { display: flex; flex-wrap: wrap; gap: 0 1.2rem; align-items: center; min-height: 2.3rem; }
+h1 { margin-inline-end: auto; }
+.standing { display: flex; gap: 1.2rem; justify-content: space-between; margin: 0; color: var(--haze); font-size: 1.05rem; }
+.winnings { color: var(--gold); }
+
+@media (max-width: 640px) {
+  .standing { order: 1; width: 100%; }
+}
