@@ -53,7 +53,7 @@ h1, h2, h3, hgroup p { margin: 0; }
 h1 { color: var(--gold); font-size: 1.6rem; font-style: italic; font-weight: 800; }
 h2 { font-size: 1.2rem; }
 
-.proscenium { position: relative; overflow: hidden; border-radius: var(--radius); }
+.proscenium { overflow: hidden; border-radius: var(--radius); }
 .panel { padding: 0.9rem 1rem; border: 1px solid var(--line); border-radius: var(--radius); background: var(--panel); }
 
 button.large { min-height: 2.7rem; padding-inline: 1.3rem; font-size: 1.05rem; font-weight: 700; }

@@ -1,6 +1,7 @@
 .console { display: grid; grid-template-columns: 1fr 1.15fr 1fr; gap: 0.8rem; min-height: 10.5rem; }
 .habits { display: grid; align-content: center; }
 
+.boards { position: relative; }
 .door-buttons { position: absolute; inset: 22% 0 38%; }
 .door-buttons button { height: 100%; border-radius: 3rem 3rem 0.4rem 0.4rem; cursor: pointer; }
 .door-buttons button:is(:hover, :focus-visible) {

@@ -4,6 +4,7 @@ import ./art/theater { Theater }
 import ./controls { Controls }
 import ./dossier { Dossier }
 import ./game { Phase }
+import ./notes { Notes }
 import ./rules/doors { Reveals, all_doors, last_reveal, prize_after }
 import ./rules/hosts { known_habits }
 import ./rules/round { Round }
@@ -22,8 +23,11 @@ pub view Floor() {
   live round = if game.phase == :picking { none } else { game.contest.rounds.last() }
 
   <div class="proscenium">
-    <Theater host={@host} scene={@round.map(round => scene_of(round, game.phase)) else Scene {}}/>
-    if game.phase == :picking { <DoorButtons/> }
+    <div class="boards">
+      <Theater host={@host} scene={@round.map(round => scene_of(round, game.phase)) else Scene {}}/>
+      if game.phase == :picking { <DoorButtons/> }
+    </div>
+    <Notes footage={@round?.footage}/>
   </div>
   <div class="console">
     <section class="panel habits" aria-label="{@host.first_name}'s habits">

@@ -38,3 +38,13 @@ pub fn switch_to(tab: BrowserTab, door: Int) {
   tab.press("space")
   wait(1600ms)
 }
+
+// The door that the host is standing at, or is nearest to.
+pub fn host_door(tab: BrowserTab) -> Int {
+  transform = tab.attribute(css(".host"), "transform") else panic("the host has no place")
+  (x, _) = (transform.strip_prefix("translate(") else "").cut(' ')
+  (((x.to_float() else panic("the host's place has another form")) - 15.0) / 90.0).round()
+    .to_int_clamped(0, 12)
+}
+
+pub fn host_does(tab: BrowserTab, gesture: Str) -> Bool { tab.count(css(".does-{gesture}")) == 1 }
