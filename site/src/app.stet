@@ -3,6 +3,7 @@ import ./floor { Floor }
 import ./game
 import ./keys
 import ./lobby { Lobby }
+import ./replay/booth { Booth }
 import ./top_bar { TopBar }
 
 view Page() {
@@ -11,6 +12,9 @@ view Page() {
     match game.phase {
       :lobby => <Lobby/>
       :picking | :playing | :drumroll | :result => <Floor/>
+      :replay => if game.contest.rounds.last() is some(round) and round.outcome is some(outcome) {
+        <Booth round={round} outcome={outcome}/>
+      }
     }
   </main>
 }

@@ -70,6 +70,7 @@ view Result(outcome: Outcome) {
     }
   </div>
   <div class="row">
-    <button class="large" autofocus on.click={game.move_on()}>"Next round"</button>
+    <button class="primary large" autofocus on.click={game.show_replay()}>"See the replay"</button>
+    <button class="large" on.click={game.move_on()}>"Next round"</button>
   </div>
 }

@@ -4,7 +4,7 @@ import ./rules/contest { Contest }
 import ./rules/doors { Door, door_count }
 import ./rules/hosts { Host }
 
-pub type Phase = lobby | picking | playing | drumroll | result
+pub type Phase = lobby | picking | playing | drumroll | result | replay
 
 const drumroll_time = 1500ms
 
@@ -38,8 +38,12 @@ pub fn press() {
   if @contest.is_between_rounds() { @phase = :drumroll }
 }
 
+pub fn show_replay() {
+  if @phase == :result { @phase = :replay }
+}
+
 pub fn move_on() {
-  if @phase != :result { return }
+  if @phase is not (:result | :replay) { return }
   @phase = if @contest.is_over() { :lobby } else { :picking }
 }
 

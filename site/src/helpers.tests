@@ -48,3 +48,10 @@ pub fn host_door(tab: BrowserTab) -> Int {
 }
 
 pub fn host_does(tab: BrowserTab, gesture: Str) -> Bool { tab.count(css(".does-{gesture}")) == 1 }
+
+// Presses on whichever door is lit, and goes on to the replay.
+pub fn open_replay(tab: BrowserTab) {
+  tab.press("space")
+  wait(1600ms)
+  tab.click("See the replay")
+}

@@ -2,4 +2,15 @@
 
 pub fn dollars(amount: Int) -> Text { "${amount.with_commas()}" }
 
+// A long shot is never rounded to nothing, nor a strong favorite to a certainty.
+pub fn percent(share: F64) -> Text {
+  if 0.0 < share < 0.005 { return "<1%" }
+  if share >= 0.995 { return ">99%" }
+  "{(share * 100.0).to_fixed(0)}%"
+}
+
+pub fn seconds(ms: Int) -> Text { "{ms / 1000}.{ms % 1000 / 100} s" }
+
 expect dollars(12_000) == "$12,000"
+expect [0.0, 0.004, 0.126, 0.996].map(share => percent(share)) == ["0%", "<1%", "13%", ">99%"]
+expect seconds(14_280) == "14.2 s"

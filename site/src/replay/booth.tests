@@ -1,0 +1,85 @@
+import test_tabs { BrowserTab, css, wait }
+import ../helpers { doors_with, frame, open_replay, start_round, text_of }
+
+with test_tabs
+
+fn stage_picture(tab: BrowserTab) -> Text {
+  host = ["class", "transform"].map(name => tab.attribute(css(".host"), name) else "").join(" ")
+  "{host} {text_of(tab, ".open .door-number")} lit {text_of(tab, ".lit .door-number")}"
+}
+
+test "the replay shows just what was on the stage at each moment" {
+  tab = start_round(7)
+  var live_pictures = List<Text>()
+  for _ in 0..90 {
+    live_pictures.push(stage_picture(tab))
+    wait(frame)
+  }
+
+  open_replay(tab)
+  for i, picture in live_pictures {
+    tab.type("Time", "{i * 100}")
+    expect stage_picture(tab) == picture
+  }
+}
+
+// A test's random numbers are the same on every run. Here Monty walks past door 1, opens door 2,
+// walks past door 3 and pauses at door 4. The odds were worked out by hand from his habits.
+test "the odds under the doors follow the clues" {
+  tab = start_round(7)
+  wait(9s)
+  open_replay(tab)
+  tab.type("Time", "1399")
+  expect text_of(tab, ".odds li") == "8%|8%|8%|8%|8%|8%|8%|8%|8%|8%|8%|8%"
+  tab.type("Time", "1400")
+  expect text_of(tab, ".odds li") == "3%|6%|9%|9%|9%|9%|9%|9%|9%|9%|9%|9%"
+  tab.type("Time", "1960")
+  expect text_of(tab, ".odds li") == "2%|goat|7%|10%|10%|10%|10%|10%|10%|10%|10%|10%"
+  tab.type("Time", "4200")
+  expect text_of(tab, ".odds li") == "1%|goat|5%|31%|21%|6%|6%|6%|6%|6%|6%|6%"
+}
+
+test "each ribbon is under its door, and the prize's and the player's are picked out" {
+  tab = start_round(7)
+  wait(9s)
+  open_replay(tab)
+  wait(5s)
+  (prize, choice) = (doors_with(tab, "winner")[0], doors_with(tab, "held")[0])
+  expect prize != choice
+  expect tab.count(css(".ribbon-{prize}.prized")) == tab.count(css(".ribbon.prized")) == 1
+  expect tab.count(css(".ribbon-{choice}.chosen")) == tab.count(css(".ribbon.chosen")) == 1
+
+  // Door 4 is at 375, and its odds are 31.2% after the pause, which is 53 of 170 wide.
+  edges = (tab.attribute(css(".ribbon-4"), "points") else "").words().list()
+  expect edges.any(it => it.starts_with("401.5,")) and edges.any(it => it.starts_with("348.5,"))
+}
+
+test "the replay runs by itself, stops when it's moved by hand, and can start again" {
+  tab = start_round(7)
+  wait(9s)
+  open_replay(tab)
+  wait(1s)
+  expect text_of(tab, ".time") == "2.5 s"
+
+  tab.type("Time", "8000")
+  wait(1s)
+  expect text_of(tab, ".time") == "8.0 s" and doors_with(tab, "winner") == []
+  tab.click("Play")
+  wait(1s)
+  expect doors_with(tab, "winner").size == 1
+  tab.click("Play")
+  expect text_of(tab, ".time") == "0.0 s"
+}
+
+test "dragging down the graph moves through the round" {
+  tab = start_round(7)
+  wait(9s)
+  open_replay(tab)
+  graph = tab.bounding_box(css(".evidence"))
+  tab.point_at(css(".evidence"), 50.0, 2.0)
+  tab.pointer_down()
+  tab.point_at(css(".evidence"), 50.0, graph.height / 2.0)
+  tab.pointer_up()
+  tab.point_at(css(".evidence"), 50.0, 2.0)
+  expect text_of(tab, ".time") == "4.4 s"
+}
