@@ -3,14 +3,17 @@ import icons { Icon }
 import ../art/scene { Scene }
 import ../art/theater { Theater }
 import ../game
+import ../rules/clues { Clue, clues_in }
 import ../rules/replay { Replay }
 import ../rules/round { Outcome, Round }
 import ../words { seconds }
+import ./commentary { Commentary }
 import ./evidence { Evidence, OddsRow }
 import ./playhead { playhead }
 
 pub view Booth(round: Round, outcome: Outcome) {
   live replay = Replay(round.habits, round.footage, round.clock)
+  live clues = clues_in(@replay)
   live head = playhead(@replay.length)
   live reading = @replay.reading_at(@head.at)
   live scene = if @head.at == @replay.length {
@@ -26,16 +29,26 @@ pub view Booth(round: Round, outcome: Outcome) {
         <OddsRow reading={@reading} outcome={outcome}/>
         <Evidence replay={@replay} outcome={outcome} at={@head.at} on.seek={@head.seek(value)}/>
       </div>
-      <Transport replay={@replay} head={@head}/>
+      <Transport length={@replay.length} clues={@clues} head={@head}/>
     </section>
     <aside>
+      <Commentary
+        name={game.contest.host.first_name}
+        clue={@clues.last_where(clue => clue.at <= @head.at)}
+      />
       <button class="primary large" autofocus on.click={game.move_on()}>"Next round"</button>
     </aside>
   </div>
 }
 
-view Transport(replay: Replay, head: playhead) {
+view Transport(length: Int, clues: [Clue], head: playhead) {
+  live previous = clues.last_where(clue => clue.at < head.at)?.at else 0
+  live next = clues.first_where(clue => clue.at > head.at)?.at else length
+
   <div class="transport">
+    <button class="icon" aria-label="Previous clue" on.click={head.seek(@previous)}>
+      <Icon name={icons.step_back}/>
+    </button>
     <button
       class="icon"
       aria-label={if head.is_running { "Stop" } else { "Play" }}
@@ -43,12 +56,15 @@ view Transport(replay: Replay, head: playhead) {
     >
       <Icon name={if head.is_running { icons.pause } else { icons.play }}/>
     </button>
+    <button class="icon" aria-label="Next clue" on.click={head.seek(@next)}>
+      <Icon name={icons.step_forward}/>
+    </button>
     <input
       type="range"
       aria-label="Time"
       aria-valuetext={seconds(head.at)}
       min="0"
-      max={replay.length}
+      max={length}
       value={head.at}
       on.input={head.seek(value)}
     />

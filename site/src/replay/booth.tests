@@ -83,3 +83,18 @@ test "dragging down the graph moves through the round" {
   tab.point_at(css(".evidence"), 50.0, 2.0)
   expect text_of(tab, ".time") == "4.4 s"
 }
+
+test "the clues can be stepped through, and each is put into words" {
+  tab = start_round(7)
+  wait(9s)
+  open_replay(tab)
+  expect text_of(tab, ".commentary *") == "Monty comes on.|Every door starts at 1 in 12."
+  tab.click("Next clue")
+  expect text_of(tab, ".commentary *") == "Monty leaves door 1 shut.|Door 1 drops from 8% to 3%."
+  for _ in 0..3 { tab.click("Next clue") }
+
+  expect text_of(tab, ".commentary *") == "Monty pauses at door 4.|Door 4 climbs from 8% to 31%."
+  tab.click("Previous clue")
+  tab.click("Previous clue")
+  expect tab.is_visible("Monty opens door 2.") and text_of(tab, ".time") == "1.9 s"
+}
