@@ -4,7 +4,15 @@ import ./game
 import ./keys
 import ./lobby { Lobby }
 import ./replay/booth { Booth }
+import ./summary { Summary }
 import ./top_bar { TopBar }
+
+// On a phone, the button that leads to a screen is often far below the top of the stage.
+task show_the_stage {
+  restart on game.phase
+
+  if game.phase is :picking | :replay | :summary { Window.scroll_into_view("top") }
+}
 
 view Page() {
   <main class="studio dark" on.keydown={keys.hear(event)}>
@@ -12,7 +20,8 @@ view Page() {
     match game.phase {
       :lobby => <Lobby/>
       :picking | :playing | :drumroll | :result => <Floor/>
-      :replay => if game.contest.rounds.last() is some(round) and round.outcome is some(outcome) {
+      :summary => <Summary contest={game.contest}/>
+      :replay => if game.round is some(round) and round.outcome is some(outcome) {
         <Booth round={round} outcome={outcome}/>
       }
     }

@@ -70,7 +70,9 @@ view Result(outcome: Outcome) {
     }
   </div>
   <div class="row">
-    <button class="primary large" autofocus on.click={game.show_replay()}>"See the replay"</button>
-    <button class="large" on.click={game.move_on()}>"Next round"</button>
+    <button class="primary large" autofocus on.click={game.show_replay(game.round_number)}>
+      "See the replay"
+    </button>
+    <button class="large" on.click={game.move_on()}>{game.move_on_label}</button>
   </div>
 }

@@ -20,7 +20,7 @@ fn scene_of(round: Round, phase: Phase) -> Scene {
 
 pub view Floor() {
   live host = game.contest.host
-  live round = if game.phase == :picking { none } else { game.contest.rounds.last() }
+  live round = game.round
 
   <div class="proscenium">
     <div class="boards">

@@ -3,8 +3,9 @@ import ./frames { Ticker }
 import ./rules/contest { Contest }
 import ./rules/doors { Door, door_count }
 import ./rules/hosts { Host }
+import ./saved
 
-pub type Phase = lobby | picking | playing | drumroll | result | replay
+pub type Phase = lobby | picking | playing | drumroll | result | replay | summary
 
 const drumroll_time = 1500ms
 
@@ -13,16 +14,25 @@ pub var phase = Phase.lobby
 // In the lobby this is only a stand-in, which `start` replaces.
 pub var contest = Contest(:monty, 0)
 
-pub live round_number = @contest.rounds.size + if @phase == :picking { 1 } else { 0 }
+// The round that's on the screen, counting from 1. After a match, any of them can be replayed.
+pub var round_number = 1
+pub var is_new_best = false
+
+// This is none until the player has picked a door.
+pub live round = @contest.rounds.get(@round_number - 1)
+pub live move_on_label = if @contest.is_over() { "Final score" } else { "Next round" }
 
 // A win isn't counted until the door opens, or the total would give it away.
 pub live winnings = @contest.winnings()
-  - if @phase == :drumroll { @contest.rounds.last()?.winnings() else 0 } else { 0 }
+  - if @phase == :drumroll { @round?.winnings() else 0 } else { 0 }
 
 pub fn start(host: Host) {
   @contest = Contest(host, Random.below(Int.max_value()))
+  @round_number = 1
   @phase = :picking
 }
+
+pub fn leave() { @phase = :lobby }
 
 pub fn pick(door: Door) {
   if @phase != :picking { return }
@@ -38,13 +48,20 @@ pub fn press() {
   if @contest.is_between_rounds() { @phase = :drumroll }
 }
 
-pub fn show_replay() {
-  if @phase == :result { @phase = :replay }
+pub fn show_replay(number: Int) {
+  if @phase is not (:result | :summary) { return }
+  @round_number = number
+  @phase = :replay
 }
 
 pub fn move_on() {
   if @phase is not (:result | :replay) { return }
-  @phase = if @contest.is_over() { :lobby } else { :picking }
+  if @contest.is_over() {
+    @phase = :summary
+  } else {
+    @round_number += 1
+    @phase = :picking
+  }
 }
 
 task play {
@@ -63,5 +80,9 @@ task build_suspense {
   run while @phase == :drumroll
 
   await sleep(drumroll_time)
+  if @contest.is_over() {
+    @is_new_best = saved.record(@contest.host, @contest.winnings())
+  }
+
   @phase = :result
 }

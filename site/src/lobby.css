@@ -22,6 +22,7 @@ section { display: grid; gap: 0.75rem; align-content: space-between; }
   border-radius: 3rem 3rem 0.6rem 0.6rem;
   background: linear-gradient(#7a4a96, #4b2768);
 }
+.best { color: var(--haze); }
 .name { font-size: 0.9rem; font-weight: 700; white-space: nowrap; }
 
 @media (max-width: 900px) {

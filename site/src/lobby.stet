@@ -4,6 +4,9 @@ import ./dossier { Dossier }
 import ./game
 import ./rehearsal { Rehearsal }
 import ./rules/hosts { Host, known_habits }
+import ./saved
+import ./stars { Stars }
+import ./words { dollars }
 
 var chosen = Host.monty
 
@@ -30,6 +33,8 @@ pub view Lobby() {
 }
 
 view HostCard(host: Host) {
+  live best = saved.best_against(host)
+
   <button
     class="plain host-card"
     aria-label={host.full_name}
@@ -38,5 +43,9 @@ view HostCard(host: Host) {
   >
     <span class="frame"><Portrait host={host}/></span>
     <span class="name">{host.first_name}</span>
+    <Stars winnings={@best else 0}/>
+    <small class="best">
+      if @best is some(amount) { "Best {dollars(amount)}" } else { "Not played" }
+    </small>
   </button>
 }

@@ -2,6 +2,11 @@
 
 pub fn dollars(amount: Int) -> Text { "${amount.with_commas()}" }
 
+// An average, to the nearest dollar.
+pub fn rough_dollars(amount: F64) -> Text {
+  dollars(amount.round().to_int_clamped(0, Int.max_value()))
+}
+
 // A long shot is never rounded to nothing, nor a strong favorite to a certainty.
 pub fn percent(share: F64) -> Text {
   if 0.0 < share < 0.005 { return "<1%" }

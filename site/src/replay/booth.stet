@@ -10,6 +10,7 @@ import ../words { seconds }
 import ./commentary { Commentary }
 import ./evidence { Evidence, OddsRow }
 import ./playhead { playhead }
+import ./timing { Timing }
 
 pub view Booth(round: Round, outcome: Outcome) {
   live replay = Replay(round.habits, round.footage, round.clock)
@@ -36,7 +37,8 @@ pub view Booth(round: Round, outcome: Outcome) {
         name={game.contest.host.first_name}
         clue={@clues.last_where(clue => clue.at <= @head.at)}
       />
-      <button class="primary large" autofocus on.click={game.move_on()}>"Next round"</button>
+      <Timing replay={@replay} outcome={outcome} at={@head.at} on.seek={@head.seek(value)}/>
+      <button class="primary large" on.click={game.move_on()}>{game.move_on_label}</button>
     </aside>
   </div>
 }
@@ -52,6 +54,7 @@ view Transport(length: Int, clues: [Clue], head: playhead) {
     <button
       class="icon"
       aria-label={if head.is_running { "Stop" } else { "Play" }}
+      autofocus
       on.click={head.toggle()}
     >
       <Icon name={if head.is_running { icons.pause } else { icons.play }}/>

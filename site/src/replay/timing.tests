@@ -1,0 +1,42 @@
+import test_tabs { css, wait }
+import ../helpers { doors_with, open_replay, start_round, text_of, wait_until }
+import ../rules/habits { Habits }
+import ../rules/helpers as rules
+
+test "the graph's lines step at each clue" {
+  // He opens door 1 halfway through, which leaves eleven equal doors and a prize of $11,000.
+  habits = Habits { pausing: :idle, opening: :whim, glancing: :steady }
+  replay = Replay(habits, rules.footage_of(7, "o"), 2800)
+  expect step_line(replay, it => F64(it.stage.prize()))
+    == "M 0 150 H 0.0 V 0.0 H 140.0 V 12.5 H 280 V 150"
+}
+
+// In this round Monty pauses at door 4 at 4.2 s, which gives it odds of 31.16%, and lingers there
+// at 5.1 s, which gives it 62.79%. One goat is out. The spotlight is past door 4 by then, so its
+// best was a far door just before the pause, at 10.92%.
+test "a poor press is told which door the clues favored, and what was on offer" with test_tabs {
+  tab = start_round(7)
+  wait(5500ms)
+  open_replay(tab)
+  expect text_of(tab, ".timing hgroup *") == "Misread|The clues favored door 4."
+  expect text_of(tab, ".offer.yours *")
+    == "Your choice: door 10 at 5.5 s|2% odds on $11,000, worth $177"
+  expect text_of(tab, ".offer.best *")
+    == "Best press: door 7 at 3.8 s|11% odds on $11,000, worth $1,201"
+
+  tab.click(css(".offer.best"))
+  expect text_of(tab, ".time") == "3.8 s" and doors_with(tab, "lit") == [7]
+}
+
+test "the best press of the round is told so" with test_tabs {
+  tab = start_round(7)
+  wait(8s)
+  wait_until(() => doors_with(tab, "lit") == [5])
+  open_replay(tab)
+  expect text_of(tab, ".timing h2") == "Well read" and tab.count(css(".offer.best")) == 0
+  expect tab.is_visible("The spotlight never offered you anything better.")
+
+  // Door 5's odds are 53%, so the dot is just under halfway up to $12,000.
+  height = (tab.attribute(css("circle.yours"), "cy") else "").to_float() else 0.0
+  expect 76.0 < height < 78.0
+}

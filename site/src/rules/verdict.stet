@@ -1,0 +1,21 @@
+// How good a choice was on the evidence, whichever way the luck went.
+import ./doors { Door }
+import ./replay { Replay }
+
+pub type Verdict = wrong_door(favorite: Door) | hunch | late | well_read
+
+// Below these odds, even the likeliest door is little more than a guess.
+const least_good_odds = 0.35
+
+// A choice that comes this close to the best one is as good as it.
+const close_enough = 0.8
+
+pub fn judge(replay: Replay, choice: Door) -> Verdict {
+  last = replay.final_reading()
+  favorite = last.odds.favorite()
+  best = replay.best_offer()
+  if last.odds.of(favorite) < least_good_odds { return :hunch }
+  if last.odds.of(choice) < close_enough * last.odds.of(favorite) { return :wrong_door(favorite) }
+  if last.worth(choice) < close_enough * best.worth(best.stage.spotlight) { return :late }
+  :well_read
+}

@@ -1,0 +1,95 @@
+// The end of a match: the total, each round's story, and the host's habits.
+import fields
+import extra/data_table
+import ./art/figure { Portrait }
+import ./dossier { Dossier }
+import ./game
+import ./rules/contest { Contest, star_winnings }
+import ./rules/replay { Replay }
+import ./stars { Stars }
+import ./words { dollars, percent, rough_dollars }
+
+data Line { round: Int, choice: Int, odds: F64, stake: Int, prize_door: Int, won: Int }
+Line is fields.Fields
+
+fn lines_of(contest: Contest) -> List<Line> {
+  var lines = List<Line>()
+  for index, round in contest.rounds {
+    outcome = round.outcome else continue
+    last = Replay(round.habits, round.footage, round.clock).final_reading()
+    lines.push(Line {
+      round: index + 1,
+      choice: outcome.choice,
+      odds: last.odds.of(outcome.choice),
+      stake: outcome.stake,
+      prize_door: outcome.prize_door,
+      won: outcome.winnings(),
+    })
+  }
+
+  lines
+}
+
+pub view Summary(contest: Contest) {
+  live lines = lines_of(contest)
+  live host = contest.host
+
+  <div class="summary">
+    <section class="panel total">
+      <span class="frame"><Portrait host={@host}/></span>
+      <h2>"You took " <strong>{dollars(contest.winnings())}</strong> " from {@host.first_name}"</h2>
+      <Stars winnings={contest.winnings()}/>
+      <p class="remarks">
+        if game.is_new_best { <strong>"That's your best against him. "</strong> }
+        "On the evidence, your choices were worth "
+        "{rough_dollars(@lines.sum(line => line.odds * F64(line.stake)))}, and the difference was luck."
+        if star_winnings.first_where(needed => needed > contest.winnings()) is some(needed) {
+          " The next star is at {dollars(needed)}."
+        }
+      </p>
+      <div class="row">
+        <button class="primary large" autofocus on.click={game.start(@host)}>"Play again"</button>
+        <button class="large" on.click={game.leave()}>"Choose another host"</button>
+      </div>
+    </section>
+    <section class="panel rounds"><Rounds lines={@lines}/></section>
+    <section class="panel habits">
+      <h2>
+        if @host == :stranger { "The Stranger, unmasked" } else { "His habits" }
+      </h2>
+      <Dossier habits={contest.habits}/>
+    </section>
+  </div>
+}
+
+view Rounds(lines: List<Line>) {
+  live columns = [
+    data_table.column("round", "Round"),
+    data_table.column("choice", "Your door", numeric: true),
+    data_table.column("odds", "Its odds", numeric: true),
+    data_table.column("stake", "Prize", numeric: true),
+    data_table.column("prize_door", "Prize door", numeric: true),
+    data_table.column("won", "Won", numeric: true),
+  ]
+  live table = data_table.table(lines, line => "{line.round}", @columns)
+
+  <data_table.Table table={@table} label="The rounds">
+    view cell(line, field) {
+      match field {
+        "round" => {
+          <button
+            class="link"
+            aria-label="Replay round {line.round}"
+            on.click={game.show_replay(line.round)}
+          >
+            "Replay {line.round}"
+          </button>
+        }
+        "odds" => "{percent(line.odds)}"
+        "stake" => "{dollars(line.stake)}"
+        "won" => <span class.paid={line.won > 0}>{dollars(line.won)}</span>
+        else => "{@table.cell_text(line, field)}"
+      }
+    }
+  </data_table.Table>
+}

@@ -1,0 +1,112 @@
+import test_tabs { BrowserTab, css, wait }
+import ./helpers { doors_with, open_game, text_of, wait_until }
+
+with test_tabs
+
+// What the player saw at the end of a round.
+data Seen { choice: Int, prize_door: Int, stake: Text }
+
+// Plays a round by always taking the door with the most marks for pauses, after eleven seconds.
+fn play_round(tab: BrowserTab) -> Seen {
+  tab.click("Pick door 7")
+  wait(11s)
+  open = doors_with(tab, "open")
+  closed = List.filled_by(12, i => i + 1).filter(door => not open.has(door))
+  pauses = closed.max_by(door => tab.count(css(".notes-{door} :is(.paused, .lingered)")))
+  wanted = pauses else panic("no door is closed")
+  wait_until(() => doors_with(tab, "lit") == [wanted] or doors_with(tab, "open").has(wanted))
+  tab.press("space")
+  before = text_of(tab, ".winnings")
+  wait(1400ms)
+  expect text_of(tab, ".winnings") == before
+  wait(200ms)
+  Seen {
+    choice: doors_with(tab, "held")[0],
+    prize_door: doors_with(tab, "winner")[0],
+    stake: text_of(tab, ".prize"),
+  }
+}
+
+fn play_match(tab: BrowserTab) -> List<Seen> {
+  var rounds = List<Seen>()
+  for number in 1..=5 {
+    expect text_of(tab, ".round-number") == "Round {number} of 5"
+    rounds.push(play_round(tab))
+    tab.click(if number < 5 { "Next round" } else { "Final score" })
+  }
+
+  rounds
+}
+
+fn amount(text: Str) -> Int {
+  text.replace("$", "").replace(",", "").to_int() else panic("{text} isn't an amount")
+}
+
+fn total(rounds: [Seen]) -> Text {
+  won = rounds.filter(it => it.choice == it.prize_door).sum(it => amount(it.stake))
+  "${won.with_commas()}"
+}
+
+fn column(tab: BrowserTab, number: Int) -> List<Text> {
+  tab.texts(css("tbody tr > :nth-child({number})"))
+}
+
+test "the summary tells each round as it happened, and adds up the wins" {
+  set_time_limit(120s)
+  tab = open_game()
+  tab.click("Play against Monty")
+  rounds = play_match(tab)
+  expect 0 < rounds.count(it => it.choice == it.prize_door) < 5
+  expect text_of(tab, ".total h2") == "You took {total(rounds)} from Monty"
+  expect column(tab, 2) == rounds.map(it => "{it.choice}")
+  expect column(tab, 4) == rounds.map(it => it.stake)
+  expect column(tab, 5) == rounds.map(it => "{it.prize_door}")
+  expect column(tab, 6)
+    == rounds.map(it => if it.choice == it.prize_door { copy it.stake } else { Text("$0") })
+  expect tab.count(css(".earned")) == min(amount(total(rounds)) / 10_000, 3)
+
+  // Each replay is of its own round, and agrees with the table about the odds and their worth.
+  (odds, remarks) = (column(tab, 3), text_of(tab, ".remarks"))
+  var worth = 0
+  for i, seen in rounds {
+    tab.click("Replay round {i + 1}")
+    expect text_of(tab, ".offer.yours strong").starts_with("Your choice: door {seen.choice} at")
+    offer = text_of(tab, ".offer.yours small")
+    worth += amount(offer.strip_prefix("{odds[i]} odds on {seen.stake}, worth ") else offer)
+    tab.click("Final score")
+  }
+
+  // Each of the five figures was rounded to a dollar.
+  expect any slack in -2..=2 { remarks.contains("worth ${(worth + slack).with_commas()},") }
+}
+
+test "the best match against a host outlasts a reload, and a worse one doesn't replace it" {
+  set_time_limit(120s)
+  tab = open_game()
+  tab.store(:local, "records", `{"best": {"monty": 500, "lou": 60000}}`)
+  tab.click("Play against Monty")
+  won = total(play_match(tab))
+  expect tab.has_text(css(".remarks"), "That's your best against him.")
+
+  tab.click("Choose another host")
+  tab.click("Lazy Lou")
+  tab.click("Play against Lou")
+  _ = play_match(tab)
+  expect not tab.has_text(css(".remarks"), "That's your best against him.")
+
+  tab.reload()
+  expect tab.texts(css(".best"))[..3] == ["Best {won}", "Best $60,000", "Not played"]
+}
+
+test "the Stranger's habits are kept back until the end, and Play again starts afresh" {
+  set_time_limit(120s)
+  tab = open_game()
+  tab.click("The Stranger")
+  tab.click("Play against The Stranger")
+  expect tab.is_visible("His pauses mean something")
+  _ = play_match(tab)
+  expect tab.is_visible("The Stranger, unmasked")
+    and not tab.is_visible("His pauses mean something")
+  tab.click("Play again")
+  expect text_of(tab, ".standing span") == "Round 1 of 5|Won $0"
+}
