@@ -1,6 +1,9 @@
 // A game of twelve doors, one switch, and a host who can't keep a straight face.
+import widgets/dialog
+import widgets/tooltips
 import ./floor { Floor }
 import ./game
+import ./help { Help }
 import ./keys
 import ./lobby { Lobby }
 import ./replay/booth { Booth }
@@ -25,5 +28,8 @@ view Page() {
         <Booth round={round} outcome={outcome}/>
       }
     }
+    if help.is_open { <Help/> }
+    <dialog.ConfirmDialog/>
+    <tooltips.Tooltips/>
   </main>
 }

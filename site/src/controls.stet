@@ -8,6 +8,7 @@ pub view Controls(round: Round?) {
     match round {
       none => <Pick/>
       some(current) => match current.outcome {
+        none if game.is_paused => <Paused/>
         none => <Buzzer round={current}/>
         some(outcome) if game.phase == :drumroll => <Drumroll outcome={outcome}/>
         some(outcome) => <Result outcome={outcome}/>
@@ -20,6 +21,11 @@ view Pick() {
   <h2>"Pick a door"</h2>
   <p>"Any will do for now. You'll get one switch."</p>
   <button class="large" autofocus on.click={game.pick_at_random()}>"Pick for me"</button>
+}
+
+view Paused() {
+  <h2>"Paused"</h2>
+  <button class="primary large" autofocus on.click={game.toggle_pause()}>"Resume"</button>
 }
 
 view Buzzer(round: Round) {
@@ -45,7 +51,10 @@ view Buzzer(round: Round) {
   if round.last_call_left() is some(ms) {
     <p class="last-call">"Last call! You keep door {round.stage.pick} in {ms.ceil_div(1000)}…"</p>
   } else {
-    <p>"One press locks in the lit door, and the prize."</p>
+    <p>
+      "One press" <span class="wide-only">", or " <kbd>"Space"</kbd> ","</span>
+      " locks in the lit door."
+    </p>
   }
 }
 

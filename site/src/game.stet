@@ -8,6 +8,7 @@ import ./saved
 pub type Phase = lobby | picking | playing | drumroll | result | replay | summary
 
 const drumroll_time = 1500ms
+const relaxed_speed = 0.6
 
 pub var phase = Phase.lobby
 
@@ -17,6 +18,12 @@ pub var contest = Contest(:monty, 0)
 // The round that's on the screen, counting from 1. After a match, any of them can be replayed.
 pub var round_number = 1
 pub var is_new_best = false
+pub var is_paused = false
+
+pub live is_running = @phase == :playing and not @is_paused
+
+// Whether the match is over and its winnings have been recorded.
+pub live is_settled = @contest.is_over() and @phase != :drumroll
 
 // This is none until the player has picked a door.
 pub live round = @contest.rounds.get(@round_number - 1)
@@ -37,13 +44,18 @@ pub fn leave() { @phase = :lobby }
 pub fn pick(door: Door) {
   if @phase != :picking { return }
   @contest.pick(door)
+  @is_paused = false
   @phase = :playing
 }
 
 pub fn pick_at_random() { pick(1 + Random.below(door_count)) }
 
+pub fn pause() { @is_paused = true }
+
+pub fn toggle_pause() { @is_paused = not @is_paused }
+
 pub fn press() {
-  if @phase != :playing { return }
+  if not @is_running { return }
   @contest.press()
   if @contest.is_between_rounds() { @phase = :drumroll }
 }
@@ -65,15 +77,23 @@ pub fn move_on() {
 }
 
 task play {
-  run while @phase == :playing
+  run while @is_running
 
   var ticker = Ticker()
   while not @contest.is_between_rounds() {
     now = await Window.next_frame()
-    @contest.advance(ticker.step(now, 1.0))
+    @contest.advance(ticker.step(now, if saved.is_relaxed { relaxed_speed } else { 1.0 }))
   }
 
   @phase = :drumroll
+}
+
+// The show waits for someone who has gone to another window.
+task pause_when_away {
+  loop {
+    await Window.wait_for(["blur"])
+    pause()
+  }
 }
 
 task build_suspense {

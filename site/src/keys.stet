@@ -1,23 +1,32 @@
 // The keyboard's shortcuts.
 import widgets/shortcuts { Command }
 import ./game
+import ./help
 
-type Shortcut = press
+pub type Shortcut = press | pause | help
 
 var listener = shortcuts.Listener()
 
-live commands: List<Command<Shortcut>> = if game.phase == :playing {
-  [Command { id: Shortcut.press, label: "Switch to the lit door", keys: "space" }]
-} else {
-  []
+pub fn all_commands() -> List<Command<Shortcut>> {
+  [
+    Command { id: Shortcut.press, label: "Switch to the lit door", keys: "space" },
+    Command { id: Shortcut.pause, label: "Pause or resume", keys: "p" },
+    Command { id: Shortcut.help, label: "How to play", keys: "?" },
+  ]
 }
+
+// Whenever the host isn't walking, Space is left to press the button that has the focus.
+live commands = all_commands().filter(command => command.id != :press or game.is_running)
 
 pub fn hear(event: KeyEvent) {
   // A key that's held down would go on to press each button that takes the focus.
   if event.repeat and event.key is "Enter" | " " { return event.prevent_default() }
 
-  match @listener.press(event, @commands) {
-    some(:press) => game.press()
-    none => {}
+  shortcut = @listener.press(event, @commands) else return
+  if event.repeat { return }
+  match shortcut {
+    :press => game.press()
+    :pause => game.toggle_pause()
+    :help => help.open()
   }
 }

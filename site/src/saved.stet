@@ -7,7 +7,15 @@ import ./rules/hosts { Host }
 data Records { best: Map<Text, Int> = Map() }
 Records is Json
 
+data Settings { is_relaxed: Bool = false }
+Settings is Json
+
+live settings = storage.slot("settings", Settings {})
 live records = storage.slot("records", Records {})
+
+pub live is_relaxed = @settings.value.is_relaxed
+
+pub fn set_relaxed(is_on: Bool) { @settings.change(it => it.is_relaxed = is_on) }
 
 pub fn best_against(host: Host) -> Int? { @records.value.best.get(host.name) }
 

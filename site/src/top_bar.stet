@@ -1,6 +1,25 @@
+// The title, the score and the tools.
+import icons { Icon }
+import widgets/dialog
 import ./game
+import ./help
 import ./rules/contest { round_count }
 import ./words { dollars }
+
+action ask_to_leave() {
+  skip if running
+
+  game.pause()
+  if game.is_settled
+      or await dialog.confirm(
+        "Leave this match?",
+        detail: "Its winnings won't count.",
+        accept: "Leave",
+        decline: "Keep playing",
+      ) {
+    game.leave()
+  }
+}
 
 pub view TopBar() {
   <header id="top">
@@ -11,5 +30,18 @@ pub view TopBar() {
         <span>"Won " <strong class="winnings">{dollars(game.winnings)}</strong></span>
       </p>
     }
+    <div class="tools">
+      if game.is_running {
+        <Tool label="Pause" icon={icons.pause} on.click={game.pause()}/>
+      }
+      <Tool label="How to play" icon={icons.circle_question_mark} on.click={help.open()}/>
+      if game.phase != :lobby {
+        <Tool label="Back to the hosts" icon={icons.log_out} on.click={ask_to_leave()}/>
+      }
+    </div>
   </header>
+}
+
+view Tool(label: Str, icon: icons.Drawing, ...button) {
+  <button class="ghost icon" aria-label={label} data-tip={label} ...><Icon name={icon}/></button>
 }

@@ -1,0 +1,74 @@
+import test_tabs { BrowserTab, css, wait }
+import ./helpers { doors_with, open_game, start_round, text_of }
+
+with test_tabs
+
+fn is_moving(tab: BrowserTab) -> Bool {
+  lit = doors_with(tab, "lit")
+  wait(1s)
+  doors_with(tab, "lit") != lit
+}
+
+test "pausing stops the show, and Space then resumes it without spending the switch" {
+  tab = start_round(7)
+  wait(2s)
+  expect is_moving(tab)
+  tab.press("p")
+  expect tab.is_visible("Paused") and not is_moving(tab)
+  tab.press("space")
+  expect is_moving(tab) and tab.count(css(".buzzer")) == 1
+}
+
+test "a pause between rounds doesn't hold up the next one" {
+  tab = open_game()
+  tab.click("Play against Monty")
+  tab.press("p")
+  tab.click("Pick door 7")
+  wait(2s)
+  expect is_moving(tab)
+}
+
+test "the help pauses the show, and takes no presses for it" {
+  tab = start_round(7)
+  wait(2s)
+  tab.click("How to play")
+  expect not is_moving(tab)
+  tab.press("space")
+  expect not tab.is_visible("Got it") and doors_with(tab, "held") == [7]
+  tab.click("Resume")
+  expect is_moving(tab)
+}
+
+test "the relaxed pace is slower, and is remembered" {
+  tab = open_game()
+  tab.press("?")
+  tab.click("Relaxed pace")
+  tab.reload()
+  tab.set_frame_rate(10)
+  tab.click("Play against Monty")
+  tab.click("Pick door 7")
+
+  // The spotlight comes on after 1.4 s at the usual pace, and so after 2.33 s at this one.
+  wait(2200ms)
+  expect doors_with(tab, "lit") == []
+  wait(200ms)
+  expect doors_with(tab, "lit") == [1]
+}
+
+test "leaving a match asks first, and records nothing" {
+  tab = start_round(7)
+  wait(2s)
+  tab.click("Back to the hosts")
+  expect not is_moving(tab)
+  tab.click("Keep playing")
+  tab.click("Resume")
+  tab.press("space")
+
+  // The drumroll that was under way mustn't bring the round back.
+  tab.click("Back to the hosts")
+  tab.click("Leave")
+  wait(3s)
+  expect tab.texts(css(".best")).all(best => best == "Not played")
+  tab.click("Play against Monty")
+  expect text_of(tab, ".round-number") == "Round 1 of 5" and tab.is_visible("Pick a door")
+}
