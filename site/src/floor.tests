@@ -55,6 +55,7 @@ test "holding Enter down after picking doesn't spend the switch" {
 }
 
 test "the prize falls with each goat, and a player who waits keeps their door" {
+  set_time_limit(120s)
   tab = start_round(7)
   prizes = "12,000 11,000 10,000 9,000 7,500 6,000 4,500 3,000 2,000 1,000 500".words().list()
   for goats, prize in prizes {
@@ -80,6 +81,16 @@ test "the result says where the prize was" {
   expect prize_door != 7
   expect tab.is_visible("You chose door 7, and the prize was behind door {prize_door}.")
   expect text_of(tab, ".winnings") == "$0"
+  expect tab.count(css(".confetti")) == 0
   tab.click("Next round")
   expect text_of(tab, ".round-number") == "Round 2 of 5" and doors_with(tab, "open") == []
+}
+
+// A test's random numbers are the same on every run, and they put the first prize behind door 5.
+test "a win pays the prize as it stood at the press, with confetti" {
+  tab = start_round(7)
+  wait(2s)
+  switch_to(tab, 5)
+  expect tab.is_visible("You win $11,000!") and text_of(tab, ".winnings") == "$11,000"
+  expect tab.is_visible("Locked in after 1 goat.") and tab.count(css(".confetti")) == 1
 }

@@ -3,8 +3,10 @@ import test_tabs { BrowserTab, css, open_tab, wait }
 // Each frame is then the longest that the game allows, so the tests run as few as they can.
 pub const frame = 100ms
 
+// The sound is off, since it would move every test out of the simulated browser into Chromium.
 pub fn open_game() -> BrowserTab {
   tab = open_tab("/")
+  tab.click("Turn sound off")
   tab.set_frame_rate(10)
   tab
 }

@@ -2,8 +2,9 @@
 import widgets/shortcuts { Command }
 import ./game
 import ./help
+import ./sound
 
-pub type Shortcut = press | pause | help
+pub type Shortcut = press | pause | sound | help
 
 var listener = shortcuts.Listener()
 
@@ -11,6 +12,7 @@ pub fn all_commands() -> List<Command<Shortcut>> {
   [
     Command { id: Shortcut.press, label: "Switch to the lit door", keys: "space" },
     Command { id: Shortcut.pause, label: "Pause or resume", keys: "p" },
+    Command { id: Shortcut.sound, label: "Sound on or off", keys: "m" },
     Command { id: Shortcut.help, label: "How to play", keys: "?" },
   ]
 }
@@ -27,6 +29,7 @@ pub fn hear(event: KeyEvent) {
   match shortcut {
     :press => game.press()
     :pause => game.toggle_pause()
+    :sound => sound.toggle()
     :help => help.open()
   }
 }

@@ -5,10 +5,16 @@ import ./game
 import ./rehearsal { Rehearsal }
 import ./rules/hosts { Host, known_habits }
 import ./saved
+import ./sound
 import ./stars { Stars }
 import ./words { dollars }
 
 var chosen = Host.monty
+
+fn start() {
+  sound.wake()
+  game.start(@chosen)
+}
 
 pub view Lobby() {
   <div class="proscenium"><Rehearsal key={@chosen.name} host={@chosen}/></div>
@@ -25,9 +31,7 @@ pub view Lobby() {
     <section class="panel">
       <hgroup><h2>{@chosen.full_name}</h2><p>{@chosen.patter}</p></hgroup>
       <Dossier habits={known_habits(@chosen)}/>
-      <button class="primary large" autofocus on.click={game.start(@chosen)}>
-        "Play against {@chosen.first_name}"
-      </button>
+      <button class="primary large" on.click={start()}>"Play against {@chosen.first_name}"</button>
     </section>
   </div>
 }

@@ -7,13 +7,16 @@ import ./rules/hosts { Host }
 data Records { best: Map<Text, Int> = Map() }
 Records is Json
 
-data Settings { is_relaxed: Bool = false }
+data Settings { is_relaxed: Bool = false, is_muted: Bool = false }
 Settings is Json
 
 live settings = storage.slot("settings", Settings {})
 live records = storage.slot("records", Records {})
 
 pub live is_relaxed = @settings.value.is_relaxed
+pub live is_muted = @settings.value.is_muted
+
+pub fn toggle_sound() { @settings.change(it => it.is_muted = not it.is_muted) }
 
 pub fn set_relaxed(is_on: Bool) { @settings.change(it => it.is_relaxed = is_on) }
 

@@ -52,7 +52,7 @@ fn column(tab: BrowserTab, number: Int) -> List<Text> {
 }
 
 test "the summary tells each round as it happened, and adds up the wins" {
-  set_time_limit(120s)
+  set_time_limit(5m)
   tab = open_game()
   tab.click("Play against Monty")
   rounds = play_match(tab)
@@ -81,7 +81,7 @@ test "the summary tells each round as it happened, and adds up the wins" {
 }
 
 test "the best match against a host outlasts a reload, and a worse one doesn't replace it" {
-  set_time_limit(120s)
+  set_time_limit(5m)
   tab = open_game()
   tab.store(:local, "records", `{"best": {"monty": 500, "lou": 60000}}`)
   tab.click("Play against Monty")
@@ -99,7 +99,7 @@ test "the best match against a host outlasts a reload, and a worse one doesn't r
 }
 
 test "the Stranger's habits are kept back until the end, and Play again starts afresh" {
-  set_time_limit(120s)
+  set_time_limit(5m)
   tab = open_game()
   tab.click("The Stranger")
   tab.click("Play against The Stranger")

@@ -4,6 +4,8 @@ import widgets/dialog
 import ./game
 import ./help
 import ./rules/contest { round_count }
+import ./saved
+import ./sound
 import ./words { dollars }
 
 action ask_to_leave() {
@@ -34,6 +36,11 @@ pub view TopBar() {
       if game.is_running {
         <Tool label="Pause" icon={icons.pause} on.click={game.pause()}/>
       }
+      <Tool
+        label={if saved.is_muted { "Turn sound on" } else { "Turn sound off" }}
+        icon={if saved.is_muted { icons.volume_x } else { icons.volume_2 }}
+        on.click={sound.toggle()}
+      />
       <Tool label="How to play" icon={icons.circle_question_mark} on.click={help.open()}/>
       if game.phase != :lobby {
         <Tool label="Back to the hosts" icon={icons.log_out} on.click={ask_to_leave()}/>

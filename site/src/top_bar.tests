@@ -72,3 +72,21 @@ test "leaving a match asks first, and records nothing" {
   tab.click("Play against Monty")
   expect text_of(tab, ".round-number") == "Round 1 of 5" and tab.is_visible("Pick a door")
 }
+
+test "the sound can be turned off, and stays off" {
+  tab = open_game()
+  tab.reload()
+  expect tab.is_visible("Turn sound on")
+  tab.press("m")
+  expect tab.is_visible("Turn sound off")
+}
+
+test "a round plays through with the sound on" {
+  set_time_limit(120s)
+  tab = start_round(7)
+  tab.click("Turn sound on")
+  wait(6s)
+  tab.press("space")
+  wait(2s)
+  expect tab.is_visible("See the replay") and tab.is_visible("Turn sound off")
+}

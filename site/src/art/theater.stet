@@ -1,6 +1,7 @@
 // The whole stage, drawn from a Scene.
 import ../rules/doors { all_doors }
 import ../rules/hosts { Host }
+import ./confetti { Confetti }
 import ./doorway { Doorway }
 import ./figure { Figure }
 import ./scene { Scene, door_x, width }
@@ -19,5 +20,6 @@ pub view Theater(host: Host, scene: Scene) {
     for door in all_doors { <Doorway door={door} scene={scene}/> }
     <Figure host={host} pose={scene.pose}/>
     <Curtains/>
+    if scene.prize_door is some(door) and scene.held == door { <Confetti door={door}/> }
   </svg>
 }
