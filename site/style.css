@@ -34,7 +34,13 @@
   :root { --stretch: 1.7; }
 }
 
+/* A phone on its side has to fit the stage and the button into very little height. */
+@media (max-height: 480px) and (min-width: 641px) {
+  :root { --stretch: 0.66; }
+}
+
 body {
+  min-height: 100dvh;
   background: radial-gradient(90rem 36rem at 50% 0, #34174d, transparent) no-repeat var(--night);
 }
 
@@ -43,7 +49,7 @@ body {
   display: grid;
   grid-template-columns: minmax(0, 1fr);
   gap: 0.8rem;
-  max-width: clamp(58rem, (100dvh - 23rem) * 2.73, 84rem);
+  max-width: clamp(62rem, (100dvh - 23rem) * 2.73, 84rem);
   margin-inline: auto;
   padding: 0.7rem 1rem 1rem;
   background: none;

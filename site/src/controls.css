@@ -22,3 +22,8 @@ p { margin: 0; color: var(--haze); }
 .buzzer:focus-visible { outline-offset: 9px; }
 .buzzer.stay { background: linear-gradient(#14957f, #0c6b5c); box-shadow: 0 0.45rem 0 #06403a, inset 0 2px 0 #ffffff66; }
 .buzzer:disabled { background: var(--line); box-shadow: 0 0.45rem 0 var(--panel); cursor: default; }
+
+@media (max-height: 480px) {
+  .controls { min-height: 0; }
+  .buzzer { height: 3rem; }
+}

@@ -34,3 +34,9 @@ small { display: block; color: var(--haze); }
   .prize { font-size: 1.7rem; }
   .ladder { height: 2.8rem; }
 }
+
+@media (max-height: 480px) and (min-width: 641px) {
+  .console { grid-template-columns: 1fr 1fr; }
+  .habits { order: 1; grid-column: 1 / -1; }
+  .meter { padding-block: 0.3rem; }
+}

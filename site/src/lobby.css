@@ -3,7 +3,7 @@ section { display: grid; gap: 0.75rem; align-content: space-between; }
 .pitch { margin: 0; font-size: 1.25rem; line-height: 1.35; }
 .pitch strong { color: var(--gold); }
 
-.cast { display: grid; grid-template-columns: repeat(6, 1fr); gap: 0.6rem; }
+.cast { display: grid; grid-template-columns: repeat(6, minmax(0, 1fr)); gap: 0.5rem; }
 .host-card {
   display: grid;
   gap: 0.15rem;
@@ -22,8 +22,8 @@ section { display: grid; gap: 0.75rem; align-content: space-between; }
   border-radius: 3rem 3rem 0.6rem 0.6rem;
   background: linear-gradient(#7a4a96, #4b2768);
 }
-.best { color: var(--haze); }
-.name { font-size: 0.9rem; font-weight: 700; white-space: nowrap; }
+.best { color: var(--haze); font-size: 0.72rem; white-space: nowrap; }
+.name { font-size: 0.85rem; font-weight: 700; white-space: nowrap; }
 
 @media (max-width: 900px) {
   .lobby { grid-template-columns: 1fr; }
@@ -31,7 +31,9 @@ section { display: grid; gap: 0.75rem; align-content: space-between; }
 
 @media (max-width: 640px) {
   .pitch { font-size: 1rem; }
-  .cast { grid-template-columns: repeat(3, 1fr); }
-  .host-card { padding-block: 0.4rem; }
-  .frame { width: 2.8rem; }
+  .lobby { gap: 0.8rem; }
+  .cast { gap: 0.25rem; }
+  .host-card { padding: 0.3rem 0; }
+  .name { font-size: 0.72rem; }
+  .best { font-size: 0.62rem; }
 }

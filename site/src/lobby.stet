@@ -46,10 +46,14 @@ view HostCard(host: Host) {
     on.click={@chosen = host}
   >
     <span class="frame"><Portrait host={host}/></span>
-    <span class="name">{host.first_name}</span>
+    <span class="name">{host.first_name.strip_prefix("The ") else host.first_name}</span>
     <Stars winnings={@best else 0}/>
     <small class="best">
-      if @best is some(amount) { "Best {dollars(amount)}" } else { "Not played" }
+      if @best is some(amount) {
+        <span class="wide-only">"Best "</span> {dollars(amount)}
+      } else {
+        "Not played"
+      }
     </small>
   </button>
 }

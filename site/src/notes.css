@@ -28,3 +28,9 @@ li:last-child { border-inline-end: 1px solid var(--panel); }
   .notes { --mark: 0.65rem; }
   li { height: 3.3rem; }
 }
+
+@media (max-height: 480px) {
+  .notes { --mark: 0.65rem; }
+  li { height: 1.5rem; }
+  .legend { display: none; }
+}

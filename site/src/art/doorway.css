@@ -27,7 +27,7 @@ text { text-anchor: middle; font-weight: 800; }
 .tag text { fill: #06302a; font-size: 16px; }
 
 /* These keep their shapes when the set is stretched. */
-.contents { scale: 1 calc(1 / var(--stretch)); }
+.contents { scale: min(var(--stretch), 1) min(1 / var(--stretch), 1); }
 .door-number { scale: calc(0.4 + 0.6 * var(--stretch)) calc(0.6 + 0.4 / var(--stretch)); }
 .tag { scale: var(--stretch) 1; }
 

@@ -27,8 +27,8 @@ fn step_line(replay: Replay, amount: fn(Reading) -> F64) -> Text {
 
 fn remarks(verdict: Verdict, is_win: Bool) -> (Text, Text) {
   match verdict {
-    :hunch if is_win => ("A lucky guess", "No door stood out when you chose.")
-    :hunch => ("A shot in the dark", "No door stood out when you chose.")
+    :hunch if is_win => ("A lucky guess", "No door was a good bet when you chose.")
+    :hunch => ("A shot in the dark", "No door was a good bet when you chose.")
     :wrong_door(door) if is_win => ("Against the odds", "The clues favored door {door}.")
     :wrong_door(door) => ("Misread", "The clues favored door {door}.")
     :late => ("Well read, but late", "You could have had a better deal sooner.")
