@@ -60,12 +60,21 @@ h1 { color: var(--gold); font-size: 1.6rem; font-style: italic; font-weight: 800
 h2 { font-size: 1.2rem; }
 
 .proscenium { overflow: hidden; border-radius: var(--radius); }
-.panel { padding: 0.9rem 1rem; border: 1px solid var(--line); border-radius: var(--radius); background: var(--panel); }
+.panel {
+  padding: 0.9rem 1rem;
+  border: 1px solid var(--line);
+  border-radius: var(--radius);
+  background: var(--panel);
+}
 
 button.large { min-height: 2.7rem; padding-inline: 1.3rem; font-size: 1.05rem; font-weight: 700; }
 
 /* Twelve columns that line up with the doors on the stage. */
-.door-columns { display: grid; grid-template-columns: repeat(12, minmax(0, 1fr)); padding-inline: 5%; }
+.door-columns {
+  display: grid;
+  grid-template-columns: repeat(12, minmax(0, 1fr));
+  padding-inline: 5%;
+}
 
 @media (max-width: 640px) {
   .studio { padding-inline: 0.5rem; }

@@ -1,4 +1,11 @@
-.controls { display: grid; gap: 0.6rem; place-content: center stretch; justify-items: center; min-height: 8rem; text-align: center; }
+.controls {
+  display: grid;
+  gap: 0.6rem;
+  place-content: center stretch;
+  justify-items: center;
+  min-height: 8rem;
+  text-align: center;
+}
 h2 { font: 800 1.7rem/1.2 var(--font-heading); }
 p { margin: 0; color: var(--haze); }
 .won { color: var(--gold); }
@@ -20,7 +27,10 @@ p { margin: 0; color: var(--haze); }
   touch-action: manipulation;
 }
 .buzzer:focus-visible { outline-offset: 9px; }
-.buzzer.stay { background: linear-gradient(#14957f, #0c6b5c); box-shadow: 0 0.45rem 0 #06403a, inset 0 2px 0 #ffffff66; }
+.buzzer.stay {
+  background: linear-gradient(#14957f, #0c6b5c);
+  box-shadow: 0 0.45rem 0 #06403a, inset 0 2px 0 #ffffff66;
+}
 .buzzer:disabled { background: var(--line); box-shadow: 0 0.45rem 0 var(--panel); cursor: default; }
 
 @media (max-height: 480px) {

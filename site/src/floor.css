@@ -2,6 +2,14 @@
 .habits { display: grid; align-content: center; }
 
 .boards { position: relative; }
+.prompt {
+  position: absolute;
+  inset: 72% 0 auto;
+  color: var(--cream);
+  font: italic 800 clamp(1.6rem, 6dvh, 3rem) var(--font-heading);
+  text-align: center;
+  text-shadow: 0 0 1.5rem var(--gold);
+}
 .door-buttons { position: absolute; inset: 22% 0 38%; }
 .door-buttons button { height: 100%; border-radius: 3rem 3rem 0.4rem 0.4rem; cursor: pointer; }
 .door-buttons button:is(:hover, :focus-visible) {

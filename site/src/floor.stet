@@ -39,6 +39,7 @@ pub view Floor() {
 }
 
 view DoorButtons() {
+  <h2 class="prompt">"Pick a door"</h2>
   <div class="door-columns door-buttons">
     for door in all_doors {
       <button class="plain" aria-label="Pick door {door}" on.click={game.pick(door)}></button>

@@ -72,6 +72,8 @@ test "the prize falls with each goat, and a player who waits keeps their door" {
   expect tab.is_visible("Time's up! You keep door 7…")
   wait(1600ms)
   expect not opened_by_host.has(7) and not opened_by_host.has(doors_with(tab, "winner")[0])
+  tab.click("See the replay")
+  expect text_of(tab, ".timing h2") == "Out of time"
 }
 
 test "the result says where the prize was" {

@@ -8,6 +8,7 @@ li {
   align-items: center;
   height: 2.6rem;
   margin: 0;
+  padding-inline: 0.6vw;
   overflow: hidden;
   border-inline-start: 1px solid var(--panel);
 }
@@ -16,12 +17,24 @@ li:last-child { border-inline-end: 1px solid var(--panel); }
 .mark { flex: none; width: var(--mark); height: var(--mark); border-radius: 50%; }
 .passed { width: calc(var(--mark) * 0.7); height: 3px; border-radius: 2px; background: #9a82b3; }
 .paused { background: var(--cream); scale: 0.8; }
-.lingered { background: var(--gold); box-shadow: inset 0 0 0 2px var(--gold), inset 0 0 0 calc(var(--mark) * 0.28) #0f0717; scale: 1.15; }
+.lingered {
+  background: var(--gold);
+  box-shadow: inset 0 0 0 2px var(--gold), inset 0 0 0 calc(var(--mark) * 0.28) #0f0717;
+  scale: 1.15;
+}
 .glanced_left, .glanced_right { border-radius: 0; background: #8fe0ff; }
 .glanced_left { clip-path: polygon(0 50%, 100% 0, 75% 50%, 100% 100%); }
 .glanced_right { clip-path: polygon(100% 50%, 0 0, 25% 50%, 0 100%); }
 
-.legend { --mark: 0.7rem; display: flex; gap: 1.1rem; justify-content: center; margin: 0.2rem 0 0; color: var(--haze); font-size: 0.78rem; }
+.legend {
+  --mark: 0.7rem;
+  display: flex;
+  gap: 1.1rem;
+  justify-content: center;
+  margin: 0.2rem 0 0;
+  color: var(--haze);
+  font-size: 0.78rem;
+}
 .legend > span { display: flex; gap: 0.35rem; align-items: center; }
 
 @media (max-width: 900px) {

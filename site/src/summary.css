@@ -11,7 +11,13 @@
 }
 .total h2 { font: 800 clamp(1.4rem, 5vw, 2.4rem) / 1.2 var(--font-heading); }
 .total :global(.stars) { font-size: 2.4rem; }
-.frame { width: 7rem; overflow: hidden; border: 4px solid #d9a441; border-radius: 4rem 4rem 0.6rem 0.6rem; background: #6b3d88; }
+.frame {
+  width: 7rem;
+  overflow: hidden;
+  border: 4px solid #d9a441;
+  border-radius: 4rem 4rem 0.6rem 0.6rem;
+  background: #6b3d88;
+}
 .remarks { max-width: 36rem; margin: 0; color: var(--haze); font-size: 1rem; }
 .row { justify-content: center; }
 strong, .paid { color: var(--gold); font-weight: 800; }

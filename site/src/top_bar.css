@@ -1,6 +1,13 @@
 header { display: flex; flex-wrap: wrap; gap: 0 1.2rem; align-items: center; min-height: 2.3rem; }
 h1 { margin-inline-end: auto; }
-.standing { display: flex; gap: 1.2rem; justify-content: space-between; margin: 0; color: var(--haze); font-size: 1.05rem; }
+.standing {
+  display: flex;
+  gap: 1.2rem;
+  justify-content: space-between;
+  margin: 0;
+  color: var(--haze);
+  font-size: 1.05rem;
+}
 .tools { display: flex; justify-content: end; min-width: 8rem; }
 .winnings { color: var(--gold); }
 

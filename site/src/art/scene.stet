@@ -5,14 +5,14 @@ import ../rules/stage { Stage, entrance_ms }
 
 pub const width = 1200.0
 pub const door_spacing = 90.0
-const wings_x = -50.0
+const wings_x = -80.0
 
 pub fn door_x(door: Door) -> F64 { 105.0 + door_spacing * F64(door - 1) }
 
 pub type Gesture = stand | walk | ponder | sweat | present | look_left | look_right | cheer | shrug
 
 pub data Pose {
-  x: F64 = 600.0,
+  x: F64 = wings_x,
   gesture: Gesture = :stand,
   // Which way his face is turned: -1 for left, 0 for the audience and 1 for right.
   turn: Int = 0,

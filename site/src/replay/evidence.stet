@@ -46,6 +46,7 @@ pub view Evidence(replay: Replay, outcome: Outcome, at: Int, on.seek: Int) {
     <span><i class="path"></i>"his walk"</span>
     <span><i class="dot"></i>"a pause"</span>
     <span><i class="bar"></i>"a goat"</span>
+    <span><i class="look"></i>"a glance"</span>
   </p>
 }
 

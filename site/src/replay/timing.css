@@ -12,6 +12,23 @@ text { fill: var(--haze); font-size: 11px; }
 .yours { --dot: var(--mint); }
 circle { fill: var(--dot); stroke: var(--panel); stroke-width: 2; }
 
-.offer { position: relative; display: grid; gap: 0; justify-content: start; padding: 0.3rem 0.2rem 0.3rem 1.3rem; border-radius: 6px; text-align: start; }
+.offer {
+  position: relative;
+  display: grid;
+  gap: 0;
+  justify-content: start;
+  padding: 0.3rem 0.2rem 0.3rem 1.3rem;
+  border-radius: 6px;
+  text-align: start;
+}
 .offer:hover { background: var(--line); }
-.offer::before { content: ""; position: absolute; top: 0.6rem; left: 0.25rem; width: 0.65rem; height: 0.65rem; border-radius: 50%; background: var(--dot); }
+.offer::before {
+  content: "";
+  position: absolute;
+  top: 0.6rem;
+  left: 0.25rem;
+  width: 0.65rem;
+  height: 0.65rem;
+  border-radius: 50%;
+  background: var(--dot);
+}

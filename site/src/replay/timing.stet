@@ -25,7 +25,9 @@ fn step_line(replay: Replay, amount: fn(Reading) -> F64) -> Text {
   "{path} H {graph_width} V {graph_height}"
 }
 
-fn remarks(verdict: Verdict, is_win: Bool) -> (Text, Text) {
+fn remarks(verdict: Verdict, outcome: Outcome) -> (Text, Text) {
+  if outcome.ending == :timed_out { return ("Out of time", "You kept your first pick.") }
+  is_win = outcome.is_win()
   match verdict {
     :hunch if is_win => ("A lucky guess", "No door was a good bet when you chose.")
     :hunch => ("A shot in the dark", "No door was a good bet when you chose.")
@@ -38,7 +40,7 @@ fn remarks(verdict: Verdict, is_win: Bool) -> (Text, Text) {
 }
 
 pub view Timing(replay: Replay, outcome: Outcome, at: Int, on.seek: Int) {
-  live remark = remarks(judge(replay, outcome.choice), outcome.is_win())
+  live remark = remarks(judge(replay, outcome.choice), outcome)
   live last = replay.final_reading()
   live best = replay.best_offer()
   live was_beaten = @best.worth(@best.stage.spotlight) > @last.worth(outcome.choice)

@@ -46,6 +46,9 @@ pub fn Contest.winnings(self) -> Int { @rounds.sum(round => round.winnings()) }
 
 // Begins the next round with the player's first pick. It does nothing while a round is under way.
 pub fn Contest.pick(edit self, door: Door) {
+  spec begins = old @is_between_rounds() and not old @is_over()
+  claim if begins { @rounds.last()?.stage.pick == door } else { identical(self, old self) }
+
   if @is_over() or not @is_between_rounds() { return }
   seed = @dice.below(Int.max_value())
   @rounds.push(Round(@habits, @prize_doors[@rounds.size], door, seed))

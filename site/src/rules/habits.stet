@@ -6,7 +6,7 @@ import ./stage { Move, Stage }
 pub table Pausing | title: Str               | detail: Str {
   slows           | "Slows near the prize"   | "Pauses at the prize, and often next door to it."
   hurries         | "Hurries past the prize" | "Dawdles everywhere except around the prize."
-  early           | "Stalls one door early"  | "Pauses when the next closed door is the prize."
+  early           | "Stalls one door early"  | "Pauses when the prize is the next door ahead."
   idle            | "Pauses for effect"      | "His pauses mean nothing at all."
 }
 
