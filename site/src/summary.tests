@@ -15,8 +15,10 @@ fn play_round(tab: BrowserTab) -> Seen {
   pauses = closed.max_by(door => tab.count(css(".notes-{door} :is(.paused, .lingered)")))
   wanted = pauses else panic("no door is closed")
   wait_until(() => doors_with(tab, "lit") == [wanted] or doors_with(tab, "open").has(wanted))
-  tab.press("space")
+
+  // The total mustn't give the answer away during the drumroll.
   before = text_of(tab, ".winnings")
+  tab.press("space")
   wait(1400ms)
   expect text_of(tab, ".winnings") == before
   wait(200ms)
@@ -63,7 +65,8 @@ test "the summary tells each round as it happened, and adds up the wins" {
   expect column(tab, 5) == rounds.map(it => "{it.prize_door}")
   expect column(tab, 6)
     == rounds.map(it => if it.choice == it.prize_door { copy it.stake } else { Text("$0") })
-  expect tab.count(css(".earned")) == min(amount(total(rounds)) / 10_000, 3)
+  expect 20_000 <= amount(total(rounds)) < 30_000 and tab.count(css(".earned")) == 2
+  expect text_of(tab, ".remarks").ends_with("The next star is at $30,000.")
 
   // Each replay is of its own round, and agrees with the table about the odds and their worth.
   (odds, remarks) = (column(tab, 3), text_of(tab, ".remarks"))

@@ -98,3 +98,13 @@ test "the clues can be stepped through, and each is put into words" {
   tab.click("Previous clue")
   expect tab.is_visible("Monty opens door 2.") and text_of(tab, ".time") == "1.9 s"
 }
+
+test "the graph marks each tell at its door and its time" {
+  tab = start_round(7)
+  wait(5s)
+  open_replay(tab)
+
+  // Of the five seconds, he opened door 2 at 1.96 and paused at door 4 at 4.18.
+  expect tab.attribute(css(".evidence .opening"), "d") == "M 195 392 m -16 0 h 32"
+  expect tab.attribute(css(".evidence .pause"), "d") == "M 375 836 h 0.01"
+}

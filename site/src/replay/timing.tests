@@ -24,6 +24,11 @@ test "a poor press is told which door the clues favored, and what was on offer" 
   expect text_of(tab, ".offer.best *")
     == "Best press: door 7 at 3.8 s|11% odds on $11,000, worth $1,201"
 
+  // The round is 280 wide and $12,000 is 150 high. Door 4 ends up worth $6,907.
+  worth = tab.attribute(css("path.worth"), "d") else ""
+  expect worth.ends_with("H 258.6 V 63.7 H 280 V 150")
+  expect (tab.attribute(css("circle.best"), "cx") else "").starts_with("197.5")
+
   tab.click(css(".offer.best"))
   expect text_of(tab, ".time") == "3.8 s" and doors_with(tab, "lit") == [7]
 }

@@ -1,5 +1,6 @@
 import ./doors { all_doors }
 import ./helpers { footage_of }
+import ./hosts
 import ./round { Round }
 
 const nervous = Habits { pausing: :slows, opening: :whim, glancing: :steady }
@@ -53,4 +54,20 @@ test "the best offer is for the door that was lit, and not for the favorite" {
   footage.shots[1].stage.move_spotlight(2300)
   best = Replay(nervous, footage, 3000).best_offer()
   expect best.at == 1400 and best.stage.spotlight == 1
+}
+
+// If the real host's dice and the replay's arithmetic ever parted ways, these would drift apart.
+test "in real rounds, the favorite wins as often as its odds say" {
+  set_time_limit(120s)
+  habits = hosts.known_habits(each(hosts.Host.all)) else nervous
+  var promised = 0.0, wins = 0
+  for seed in 0..3000 {
+    prize = all_doors[seed % 12]
+    odds = played_out(habits, prize, 6, seed, 12_000).final_reading().odds
+    promised += odds.of(odds.favorite())
+    if odds.favorite() == prize { wins += 1 }
+  }
+
+  // Chance alone moves the count by about 25.
+  expect (F64(wins) - promised).abs() < 75.0
 }
