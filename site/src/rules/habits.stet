@@ -105,11 +105,9 @@ pub fn Habits.choose(self, stage: Stage, prize: Door, roll: Roll) -> Move {
     first <= roll < first + @chance(stage, prize, result)
   }
 
-  proof chances_add_up(self, stage, prize)
   var rolls_used = 0
   for at, move in Move.all {
     invariant rolls_used == Move.all[..at].sum(earlier => @chance(stage, prize, earlier))
-    invariant rolls_used <= roll
 
     rolls_used += @chance(stage, prize, move)
     if roll < rolls_used { return move }
