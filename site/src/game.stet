@@ -22,9 +22,6 @@ pub var is_paused = false
 
 pub live is_running = @phase == :playing and not @is_paused
 
-// Whether the match is over and its winnings have been recorded.
-pub live is_settled = @contest.is_over() and @phase != :drumroll
-
 // This is none until the player has picked a door.
 pub live round = @contest.rounds.get(@round_number - 1)
 pub live move_on_label = if @contest.is_over() { "Final score" } else { "Next round" }
@@ -57,7 +54,13 @@ pub fn toggle_pause() { @is_paused = not @is_paused }
 pub fn press() {
   if not @is_running { return }
   @contest.press()
-  if @contest.is_between_rounds() { @phase = :drumroll }
+  if @contest.is_between_rounds() { end_round() }
+}
+
+// A match is recorded before its last drumroll, so that leaving just then can't lose it.
+fn end_round() {
+  @phase = :drumroll
+  if @contest.is_over() { @is_new_best = saved.record(@contest.host, @contest.winnings()) }
 }
 
 pub fn show_replay(number: Int) {
@@ -85,7 +88,7 @@ task play {
     @contest.advance(ticker.step(now, if saved.is_relaxed { relaxed_speed } else { 1.0 }))
   }
 
-  @phase = :drumroll
+  end_round()
 }
 
 // The show waits for someone who has gone to another window.
@@ -100,9 +103,5 @@ task build_suspense {
   run while @phase == :drumroll
 
   await sleep(drumroll_time)
-  if @contest.is_over() {
-    @is_new_best = saved.record(@contest.host, @contest.winnings())
-  }
-
   @phase = :result
 }

@@ -90,3 +90,19 @@ test "a round plays through with the sound on" {
   wait(2s)
   expect tab.is_visible("See the replay") and tab.is_visible("Turn sound off")
 }
+
+test "leaving during the last drumroll asks nothing, and the match still counts" {
+  tab = open_game()
+  tab.click("Play against Monty")
+  for round in 1..=5 {
+    tab.click("Pick door 7")
+    wait(1500ms)
+    tab.press("space")
+    if round == 5 { break }
+    wait(1600ms)
+    tab.click("Next round")
+  }
+
+  tab.click("Back to the hosts")
+  expect tab.texts(css(".best"))[0].starts_with("Best $")
+}
