@@ -60,7 +60,9 @@ pub fn press() {
 // A match is recorded before its last drumroll, so that leaving just then can't lose it.
 fn end_round() {
   @phase = :drumroll
-  if @contest.is_over() { @is_new_best = saved.record(@contest.host, @contest.winnings()) }
+  if @contest.is_over() {
+    @is_new_best = saved.record(@contest.host, @contest.winnings())
+  }
 }
 
 pub fn show_replay(number: Int) {
