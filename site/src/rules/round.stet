@@ -1,7 +1,7 @@
 // One round, from the player's first pick to their one press. Only this file can read where the
 // prize is, and it tells nobody but the host's dice until the round is over.
 import random
-import ./doors { Door }
+import ./doors { Door, last_reveal }
 import ./footage { Footage, Shot }
 import ./habits { Habits, certain }
 import ./stage { Stage, entrance_ms, spotlight_ms }
@@ -29,13 +29,19 @@ pub type Round {
   pub readonly outcome: Outcome? = none,
 }
   // The host never opens the prize's door. A Stage's own claims say the same of the player's.
-  claim not @stage.is_open(@prize_door)
+  claim not @stage.opened.has(@prize_door)
   // A round ends on a closed door, and is judged by the real prize at its value just then.
   claim if @outcome is some(outcome) {
-    not @stage.is_open(outcome.choice)
+    not @stage.opened.has(outcome.choice)
       and outcome.prize_door == @prize_door
       and outcome.stake == @stage.prize()
   }
+  // Only a switch takes the player off their first pick.
+  claim if @outcome is some(outcome) {
+    (outcome.ending == :switched) == (outcome.choice != @stage.pick)
+  }
+  // Time runs out only when the last goat has been out for the whole of the last call.
+  claim if @outcome?.ending == :timed_out { @is_out_of_time() }
   // The prize never moves, and nor do the host's habits or the player's first pick.
   claim every method { @prize_door == old @prize_door }
   claim every method { @habits == old @habits and @stage.pick == old @stage.pick }
@@ -45,6 +51,17 @@ pub type Round {
   }
 
 pub spec fn Round.hides_prize_at(self, door: Door) -> Bool { @prize_door == door }
+
+// When the host's move is over, and when the spotlight's turn on its door is.
+spec fn move_ends(stage: Stage) -> Int {
+  stage.move_since + if stage.opened.size == last_reveal { last_call_ms } else { stage.move_ms() }
+}
+
+spec fn light_ends(stage: Stage) -> Int { stage.spotlight_since + spotlight_ms }
+
+spec fn Round.is_out_of_time(self) -> Bool {
+  @stage.opened.size == last_reveal and @clock == @stage.move_since + last_call_ms
+}
 
 pub fn Round.new(habits: Habits, prize_door: Door, pick: Door, seed: Int) -> Round {
   claim result.habits == habits and result.hides_prize_at(prize_door)
@@ -57,7 +74,12 @@ pub fn Round.new(habits: Habits, prize_door: Door, pick: Door, seed: Int) -> Rou
 
 pub fn Round.is_over(self) -> Bool { @outcome is not none }
 
-pub fn Round.winnings(self) -> Int { @outcome?.winnings() else 0 }
+pub fn Round.winnings(self) -> Int {
+  // The prize's door pays the prize, and nothing else pays anything.
+  claim result == if @outcome?.choice == @prize_door { @stage.prize() } else { 0 }
+
+  @outcome?.winnings() else 0
+}
 
 // The spotlight is dark while the host comes on, so a double click on a door can't spend the
 // switch.
@@ -67,7 +89,7 @@ pub fn Round.can_press(self) -> Bool { not @is_over() and @clock >= entrance_ms 
 pub fn Round.press(edit self) {
   claim @is_over() == (old @is_over() or old @clock >= entrance_ms)
   claim if old @can_press() { @outcome?.choice == old @stage.spotlight }
-  claim identical(@stage, old @stage)
+  claim identical(@stage, old @stage) and @clock == old @clock
 
   if not @can_press() { return }
   @finish(if @stage.spotlight == @stage.pick { :stayed } else { :switched }, @stage.spotlight)
@@ -76,6 +98,15 @@ pub fn Round.press(edit self) {
 // Plays out everything that's due in the next `ms` milliseconds.
 pub fn Round.advance(edit self, ms: Int) {
   require ms >= 0
+
+  // Waiting never spends the switch.
+  claim if old @outcome is none and @outcome is some(outcome) {
+    outcome.ending == :timed_out and outcome.choice == old @stage.pick
+  }
+
+  // The show keeps time, and leaves nothing undone that was due.
+  claim @is_over() or @clock == old @clock + ms
+  claim @is_over() or @clock < min(move_ends(@stage), light_ends(@stage))
 
   until = @clock + ms
   while not @is_over() {
@@ -98,7 +129,7 @@ fn Round.host_due(self) -> Int {
 fn Round.spotlight_due(self) -> Int { @stage.spotlight_since + spotlight_ms }
 
 fn Round.cue_host(edit self) {
-  proved require not @is_over()
+  proved require not @is_over() and @clock == move_ends(@stage)
 
   if @stage.is_last_call() { return @finish(:timed_out, @stage.pick) }
   move = @habits.choose(@stage, @prize_door, @dice.below(certain))
@@ -115,6 +146,8 @@ fn Round.cue_spotlight(edit self) {
 
 fn Round.finish(edit self, ending: Ending, choice: Door) {
   proved require not @is_over() and not @stage.is_open(choice)
+  proved require (ending == :switched) == (choice != @stage.pick)
+  proved require ending != :timed_out or @is_out_of_time()
 
   @outcome = Outcome { ending, choice, prize_door: @prize_door, stake: @stage.prize() }
 }

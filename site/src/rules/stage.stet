@@ -100,7 +100,10 @@ pub fn Stage.move_spotlight(edit self, now: Int) {
 pub fn Stage.begin(edit self, move: Move, now: Int) {
   proved require move != :open or @may_open()
   claim @opened == if move == :open { old @opened + [old @host] } else { old @opened }
-  claim @pick == old @pick
+  claim @pick == old @pick and @move == move and @move_since == now
+
+  // Every goat shrinks the prize, and no other move changes it.
+  claim if move == :open { @prize() < old @prize() } else { @prize() == old @prize() }
 
   if move == :walk { @walk_on() }
   if move == :open { @open_door(now) }
