@@ -7,3 +7,10 @@ import ./stage { Stage }
 pub data Shot { at: Int, is_new_move: Bool, stage: Stage }
 
 pub data Footage { opening_stage: Stage, shots: List<Shot> = [] }
+
+// The stage as it was after the first `count` shots.
+pub spec fn Footage.stage_after(self, count: Int) -> Stage {
+  require 0 <= count <= @shots.size
+
+  if count == 0 { @opening_stage } else { @shots[count - 1].stage }
+}

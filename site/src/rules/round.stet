@@ -3,8 +3,8 @@
 import random
 import ./doors { Door, last_reveal }
 import ./footage { Footage, Shot }
-import ./habits { Habits, certain }
-import ./stage { Stage, entrance_ms, spotlight_ms }
+import ./habits { Habits, Roll, certain }
+import ./stage { Move, Stage, entrance_ms, spotlight_ms }
 
 // How long the player has to decide once there are only two doors.
 pub const last_call_ms = 6000
@@ -22,6 +22,8 @@ pub fn Outcome.winnings(self) -> Int {
 pub type Round {
   prize_door: Door,
   dice: random.Rng,
+  // For proofs: the dice as they were at the start, and then after each shot.
+  dice_history: ProofOnly<List<random.Rng>>,
   pub readonly habits: Habits,
   pub readonly stage: Stage,
   pub readonly footage: Footage,
@@ -30,6 +32,22 @@ pub type Round {
 }
   // The host never opens the prize's door. A Stage's own claims say the same of the player's.
   claim not @stage.opened.has(@prize_door)
+  // The footage runs from the bare stage to the one that's showing.
+  claim @footage.opening_stage == Stage(@stage.pick)
+  claim @footage.stage_after(@footage.shots.size) == @stage
+  // The host acts by his habits from first to last, with a new roll of the dice for each move.
+  claim @dice_history.size == @footage.shots.size + 1
+  claim identical(@dice_history[@footage.shots.size], @dice)
+  claim every i, shot in @footage.shots {
+    follows(
+      shot,
+      @footage.stage_after(i),
+      @habits,
+      @prize_door,
+      @dice_history[i],
+      @dice_history[i + 1],
+    )
+  }
   // A round ends on a closed door, and is judged by the real prize at its value just then.
   claim if @outcome is some(outcome) {
     not @stage.opened.has(outcome.choice)
@@ -45,12 +63,22 @@ pub type Round {
   // The prize never moves, and nor do the host's habits or the player's first pick.
   claim every method { @prize_door == old @prize_door }
   claim every method { @habits == old @habits and @stage.pick == old @stage.pick }
+  // What has been filmed is never rewritten.
+  claim every method {
+    @footage.shots.size >= old @footage.shots.size
+      and every i, shot in old @footage.shots { @footage.shots[i] == shot }
+  }
+  claim every method { identical(@dice_history[0], old @dice_history[0]) }
   // There's only one switch, since nothing changes a round that's over.
   claim every method {
     if old @outcome is not none { identical(self, old self) }
   }
 
 pub spec fn Round.hides_prize_at(self, door: Door) -> Bool { @prize_door == door }
+
+pub spec fn Round.has_seed(self, seed: Int) -> Bool {
+  identical(@dice_history[0], random.new(seed))
+}
 
 // When the host's move is over, and when the spotlight's turn on its door is.
 spec fn move_ends(stage: Stage) -> Int {
@@ -59,17 +87,55 @@ spec fn move_ends(stage: Stage) -> Int {
 
 spec fn light_ends(stage: Stage) -> Int { stage.spotlight_since + spotlight_ms }
 
+// These three let a claim speak of what an edit would leave.
+fn with_move(take stage: Stage, move: Move, now: Int) -> Stage? {
+  if move == :open and not stage.may_open() { return none }
+  stage.begin(move, now)
+  stage
+}
+
+fn with_next_light(take stage: Stage, now: Int) -> Stage {
+  stage.move_spotlight(now)
+  stage
+}
+
+fn rolled(take dice: random.Rng) -> (Roll, random.Rng) {
+  roll = dice.below(certain)
+  (roll, dice)
+}
+
+// Whether `shot` is what comes next after `stage`. Its time depends only on what could be seen, and
+// the prize has a say in nothing but which move the habits choose.
+spec fn follows(
+  shot: Shot,
+  stage: Stage,
+  habits: Habits,
+  prize_door: Door,
+  dice: random.Rng,
+  dice_after: random.Rng,
+) -> Bool {
+  shot.at == min(move_ends(stage), light_ends(stage))
+    and shot.is_new_move == (shot.at == move_ends(stage))
+    and if shot.is_new_move {
+      with_move(stage, habits.choose(stage, prize_door, rolled(dice).0), shot.at) == shot.stage
+        and identical(dice_after, rolled(dice).1)
+    } else {
+      with_next_light(stage, shot.at) == shot.stage and identical(dice_after, dice)
+    }
+}
+
 spec fn Round.is_out_of_time(self) -> Bool {
   @stage.opened.size == last_reveal and @clock == @stage.move_since + last_call_ms
 }
 
 pub fn Round.new(habits: Habits, prize_door: Door, pick: Door, seed: Int) -> Round {
-  claim result.habits == habits and result.hides_prize_at(prize_door)
+  claim result.habits == habits and result.hides_prize_at(prize_door) and result.has_seed(seed)
   claim result.stage.pick == pick and not result.is_over()
 
   stage = Stage(pick)
   footage = Footage { opening_stage: stage }
-  Round { prize_door, dice: random.new(seed), habits, stage, footage }
+  dice = random.new(seed)
+  Round { prize_door, dice, dice_history: proof_only([dice]), habits, stage, footage }
 }
 
 pub fn Round.is_over(self) -> Bool { @outcome is not none }
@@ -129,19 +195,21 @@ fn Round.host_due(self) -> Int {
 fn Round.spotlight_due(self) -> Int { @stage.spotlight_since + spotlight_ms }
 
 fn Round.cue_host(edit self) {
-  proved require not @is_over() and @clock == move_ends(@stage)
+  proved require not @is_over() and @clock == move_ends(@stage) <= light_ends(@stage)
 
   if @stage.is_last_call() { return @finish(:timed_out, @stage.pick) }
   move = @habits.choose(@stage, @prize_door, @dice.below(certain))
   @stage.begin(move, @clock)
   @footage.shots.push(Shot { at: @clock, is_new_move: true, stage: @stage })
+  @dice_history = proof_only(@dice_history + [@dice])
 }
 
 fn Round.cue_spotlight(edit self) {
-  proved require not @is_over()
+  proved require not @is_over() and @clock == light_ends(@stage) < move_ends(@stage)
 
   @stage.move_spotlight(@clock)
   @footage.shots.push(Shot { at: @clock, is_new_move: false, stage: @stage })
+  @dice_history = proof_only(@dice_history + [@dice])
 }
 
 fn Round.finish(edit self, ending: Ending, choice: Door) {
