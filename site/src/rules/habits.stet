@@ -126,3 +126,61 @@ pub proof fn no_tell_is_certain(habits: Habits, stage: Stage, move: Move, a: Doo
   require move != :open or b != stage.host
   claim if habits.chance(stage, a, move) > 0 { habits.chance(stage, b, move) > 0 }
 }
+
+// The next three say that each habit does what its words say on any stage, however late in a round.
+// `a` and `b` are two places that the prize might be.
+pub proof fn pauses_as_described(habits: Habits, stage: Stage, move: Move, a: Door, b: Door) {
+  require (stage.move == :walk and move == :pause) or (stage.move == :pause and move == :linger)
+
+  spec if_a = habits.chance(stage, a, move)
+  spec if_b = habits.chance(stage, b, move)
+  spec is_a_nearer = distance(stage.host, a) < min(distance(stage.host, b), 2)
+  claim match habits.pausing {
+    :slows => (if_a > if_b) == is_a_nearer
+    :hurries => (if_a < if_b) == is_a_nearer
+    :early => (if_a > if_b) == (stage.next_stop() == a and a != b)
+    :idle => if_a == if_b
+  }
+}
+
+// This is about the end of a long pause, when he can only open the door or walk on.
+pub proof fn opens_as_described(habits: Habits, stage: Stage, a: Door, b: Door) {
+  require stage.move == :linger and stage.may_open() and a != stage.host and b != stage.host
+
+  spec if_a = habits.chance(stage, a, :open)
+  spec if_b = habits.chance(stage, b, :open)
+  claim if_a > 0
+  claim match habits.opening {
+    :whim => if_a == if_b
+    :closest => if_a == if_b and if_a > certain / 2
+    // He grows restless, and by the time he has left 18 doors shut, any goat will do.
+    :shy => (if_a < if_b)
+      == (distance(stage.host, a) <= 2 < distance(stage.host, b) and stage.passes < 18)
+  }
+}
+
+pub proof fn glances_as_described(habits: Habits, stage: Stage, prize: Door) {
+  require stage.move == :open and prize != stage.host
+
+  spec left = habits.chance(stage, prize, :glance_left)
+  spec right = habits.chance(stage, prize, :glance_right)
+  claim match habits.glancing {
+    :steady => left + right == 0
+    :toward => (if prize < stage.host { left } else { right }) > certain / 2
+    :away => (if prize < stage.host { right } else { left }) > certain / 2
+  }
+}
+
+// A habit doesn't wear off. Whenever the host does the same thing at the same door, with the same
+// door ahead and the same patience left, he has the same chances of doing each thing next.
+pub proof fn habits_never_wear_off(
+  habits: Habits,
+  early: Stage,
+  late: Stage,
+  prize: Door,
+  move: Move,
+) {
+  require early.host == late.host and early.move == late.move and early.passes == late.passes
+  require early.next_stop() == late.next_stop() and early.may_open() == late.may_open()
+  claim habits.chance(early, prize, move) == habits.chance(late, prize, move)
+}
