@@ -1,34 +1,12 @@
 // The end of a match: the total, each round's story, and the host's habits.
-import fields
 import extra/data_table
 import ./art/figure { Portrait }
 import ./dossier { Dossier }
 import ./game
 import ./rules/contest { Contest, star_winnings }
-import ./rules/replay { Replay }
+import ./rules/scorecard { Line, lines_of }
 import ./stars { Stars }
 import ./words { dollars, percent, rough_dollars }
-
-data Line { round: Int, choice: Int, odds: F64, stake: Int, prize_door: Int, won: Int }
-Line is fields.Fields
-
-fn lines_of(contest: Contest) -> List<Line> {
-  var lines = List<Line>()
-  for index, round in contest.rounds {
-    outcome = round.outcome else continue
-    last = Replay(round.habits, round.footage, round.clock).final_reading()
-    lines.push(Line {
-      round: index + 1,
-      choice: outcome.choice,
-      odds: last.odds.of(outcome.choice),
-      stake: outcome.stake,
-      prize_door: outcome.prize_door,
-      won: outcome.winnings(),
-    })
-  }
-
-  lines
-}
 
 pub view Summary(contest: Contest) {
   live lines = lines_of(contest)

@@ -4,7 +4,6 @@ import ../art/scene { Scene }
 import ../art/theater { Theater }
 import ../game
 import ../rules/clues { Clue, clues_in }
-import ../rules/replay { Replay }
 import ../rules/round { Outcome, Round }
 import ../words { seconds }
 import ./commentary { Commentary }
@@ -13,7 +12,7 @@ import ./playhead { playhead }
 import ./timing { Timing }
 
 pub view Booth(round: Round, outcome: Outcome) {
-  live replay = Replay(round.habits, round.footage, round.clock)
+  live replay = round.replay()
   live clues = clues_in(@replay)
   live head = playhead(@replay.length)
   live reading = @replay.reading_at(@head.at)

@@ -8,6 +8,8 @@ pub type Odds { shares: List<F64> }
 
 // Before the host has done anything, every door is as likely as the next.
 pub fn Odds.even() -> Odds {
+  claim every door: Door { result.of(door) == 1.0 / 12.0 }
+
   Odds { shares: List.filled(door_count, 1.0 / F64(door_count)) }
 }
 
@@ -27,6 +29,9 @@ pub fn Odds.favorite(self) -> Door {
 // The odds once the host has been seen to make `move` from `stage`. Each door is weighed by how
 // likely that move would have been with the prize behind it.
 pub fn Odds.after(self, habits: Habits, stage: Stage, move: Move) -> Odds {
+  spec joint = all_doors.map(door => @of(door) * F64(habits.chance(stage, door, move)))
+  claim every door: Door { identical(result.of(door), joint[door - 1] / joint.sum()) }
+
   weights = all_doors.map(door => @of(door) * F64(habits.chance(stage, door, move)))
   total = weights.sum()
   Odds { shares: weights.map(weight => weight / total) }

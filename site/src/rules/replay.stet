@@ -23,10 +23,21 @@ pub type Replay { pub readonly readings: List<Reading>, pub readonly length: Int
 pub fn Replay.new(habits: Habits, footage: Footage, length: Int) -> Replay {
   // There's no hindsight. The odds start even, and each reading comes from the one before it and
   // from one more shot.
-  claim result.readings.size == footage.shots.size + 1
+  claim result.readings.size == footage.shots.size + 1 and result.length == length
   claim identical(result.readings[0].odds, Odds.even())
+  claim result.readings[0].at == 0 and result.readings[0].stage == footage.opening_stage
   claim every i, shot in footage.shots {
-    identical(result.readings[i + 1], result.readings[i].after(habits, shot))
+    (before, after) = (result.readings[i], result.readings[i + 1])
+    odds = if shot.is_new_move {
+      before.odds.after(habits, before.stage, shot.stage.move)
+    } else {
+      before.odds
+    }
+
+    after.at == shot.at
+      and after.is_new_move == shot.is_new_move
+      and after.stage == shot.stage
+      and identical(after.odds, odds)
   }
 
   first = Reading { at: 0, is_new_move: false, stage: footage.opening_stage, odds: Odds.even() }
@@ -37,6 +48,13 @@ pub fn Replay.new(habits: Habits, footage: Footage, length: Int) -> Replay {
 }
 
 pub fn Replay.reading_at(self, ms: Int) -> Reading {
+  // It's the latest reading by then, and never one from the future.
+  claim any i, reading in @readings {
+    identical(result, reading)
+      and (i == 0 or reading.at <= ms)
+      and every later in i + 1..@readings.size { @readings[later].at > ms }
+  }
+
   @readings.last_where(reading => reading.at <= ms) else @readings[0]
 }
 

@@ -71,3 +71,19 @@ test "in real rounds, the favorite wins as often as its odds say" {
   // Chance alone moves the count by about 25.
   expect (F64(wins) - promised).abs() < 75.0
 }
+
+test "at the last call, the favorite still wins as often as its odds say" {
+  set_time_limit(120s)
+  habits = hosts.known_habits(each(hosts.Host.all)) else return
+  var promised = 0.0, variance = 0.0, wins = 0
+  for seed in 0..1200 {
+    prize = all_doors[seed % 12]
+    odds = played_out(habits, prize, 6, seed, 3_600_000).final_reading().odds
+    chance = odds.of(odds.favorite())
+    promised += chance
+    variance += chance * (1.0 - chance)
+    if odds.favorite() == prize { wins += 1 }
+  }
+
+  expect (F64(wins) - promised).abs() < 4.0 * variance.sqrt() + 1.0
+}

@@ -4,6 +4,7 @@ import random
 import ./doors { Door, last_reveal }
 import ./footage { Footage, Shot }
 import ./habits { Habits, Roll, certain }
+import ./replay { Replay }
 import ./stage { Move, Stage, entrance_ms, spotlight_ms }
 
 // How long the player has to decide once there are only two doors.
@@ -145,6 +146,13 @@ pub fn Round.winnings(self) -> Int {
   claim result == if @outcome?.choice == @prize_door { @stage.prize() } else { 0 }
 
   @outcome?.winnings() else 0
+}
+
+// The page has no other way to make a replay (package.stet), so it can't use the wrong habits.
+pub fn Round.replay(self) -> Replay {
+  claim identical(result, Replay(@habits, @footage, @clock))
+
+  Replay(@habits, @footage, @clock)
 }
 
 // The spotlight is dark while the host comes on, so a double click on a door can't spend the
