@@ -1,4 +1,5 @@
 import test_tabs { BrowserTab, css, open_tab, wait }
+import ./rules/hosts { Host }
 
 // Each frame is then the longest that the game allows, so the tests run as few as they can.
 pub const frame = 100ms
@@ -8,6 +9,13 @@ pub fn open_game() -> BrowserTab {
   tab = open_tab("/")
   tab.click("Turn sound off")
   tab.set_frame_rate(10)
+  tab
+}
+
+pub fn start_match(host: Host) -> BrowserTab {
+  tab = open_game()
+  tab.click(host.full_name)
+  tab.click("Play against {host.first_name}")
   tab
 }
 
