@@ -8,5 +8,8 @@ limits site
   only site/src/rules/contest may use site/src/rules/round.Round.new
   only site/src/rules/round may use site/src/rules/replay.Replay.new
   only site/src/rules/replay may use site/src/rules/odds.Odds.after
+  // There's one show, and the only other matches are the rehearsals in the lobby.
+  only site/src/game may use site/src/rules/show.Show.new
+  only site/src/rules/show, site/src/rehearsal may use site/src/rules/contest.Contest.new
 
 ui site/

@@ -23,7 +23,7 @@ view Page() {
     match game.phase {
       :lobby => <Lobby/>
       :picking | :playing | :drumroll | :result => <Floor/>
-      :summary => <Summary contest={game.contest}/>
+      :summary => <Summary contest={game.show.contest}/>
       :replay => if game.round is some(round) and round.outcome is some(outcome) {
         <Booth round={round} outcome={outcome}/>
       }

@@ -18,7 +18,7 @@ pub view Controls(round: Round?) {
 }
 
 view Pick() {
-  <h2>"{game.contest.host.first_name} is waiting"</h2>
+  <h2>"{game.show.contest.host.first_name} is waiting"</h2>
   <p>"Any door will do for now. You'll get one switch."</p>
   <button class="large" autofocus on.click={game.pick_at_random()}>"Pick for me"</button>
 }

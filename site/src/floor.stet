@@ -3,11 +3,11 @@ import ./art/scene { Scene }
 import ./art/theater { Theater }
 import ./controls { Controls }
 import ./dossier { Dossier }
-import ./game { Phase }
+import ./game
 import ./notes { Notes }
 import ./rules/doors { Reveals, all_doors, last_reveal, prize_after }
-import ./rules/hosts { known_habits }
 import ./rules/round { Round }
+import ./rules/show { Phase }
 import ./words { dollars }
 
 fn scene_of(round: Round, phase: Phase) -> Scene {
@@ -19,7 +19,7 @@ fn scene_of(round: Round, phase: Phase) -> Scene {
 }
 
 pub view Floor() {
-  live host = game.contest.host
+  live host = game.show.contest.host
   live round = game.round
 
   <div class="proscenium">
@@ -31,7 +31,7 @@ pub view Floor() {
   </div>
   <div class="console">
     <section class="panel habits" aria-label="{@host.first_name}'s habits">
-      <Dossier habits={known_habits(@host)}/>
+      <Dossier habits={game.dossier}/>
     </section>
     <Controls round={@round}/>
     <PrizeMeter reveals={@round?.stage.reveals() else 0}/>

@@ -26,7 +26,7 @@ pub view Summary(contest: Contest) {
         }
       </p>
       <div class="row">
-        <button class="primary large" autofocus on.click={game.start(@host)}>"Play again"</button>
+        <button class="primary large" autofocus on.click={game.play_again()}>"Play again"</button>
         <button class="large" on.click={game.leave()}>"Choose another host"</button>
       </div>
     </section>
@@ -35,7 +35,7 @@ pub view Summary(contest: Contest) {
       <h2>
         if @host == :stranger { "The Stranger, unmasked" } else { "His habits" }
       </h2>
-      <Dossier habits={contest.habits}/>
+      <Dossier habits={game.dossier}/>
     </section>
   </div>
 }

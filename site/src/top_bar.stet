@@ -12,7 +12,7 @@ action ask_to_leave() {
   skip if running
 
   game.pause()
-  if game.contest.is_over()
+  if game.show.contest.is_over()
       or await dialog.confirm(
         "Leave this match?",
         detail: "Its winnings won't count.",

@@ -25,7 +25,7 @@ pub view Booth(round: Round, outcome: Outcome) {
   <div class="booth">
     <section aria-label="Replay">
       <div class="proscenium">
-        <Theater host={game.contest.host} scene={@scene}/>
+        <Theater host={game.show.contest.host} scene={@scene}/>
         <OddsRow reading={@reading} outcome={outcome}/>
         <Evidence replay={@replay} outcome={outcome} at={@head.at} on.seek={@head.seek(value)}/>
       </div>
@@ -33,7 +33,7 @@ pub view Booth(round: Round, outcome: Outcome) {
     </section>
     <aside>
       <Commentary
-        name={game.contest.host.first_name}
+        name={game.show.contest.host.first_name}
         clue={@clues.last_where(clue => clue.at <= @head.at)}
       />
       <Timing replay={@replay} outcome={outcome} at={@head.at} on.seek={@head.seek(value)}/>

@@ -1,0 +1,177 @@
+// The match that's being played, and which part of it is on the screen.
+import ./contest { Contest, round_count }
+import ./doors { Door }
+import ./habits { Habits }
+import ./hosts { Host, known_habits }
+import ./round { Round }
+
+pub type Phase = lobby | picking | playing | drumroll | result | replay | summary
+
+pub type Show {
+  pub readonly phase: Phase,
+  // In the lobby this is only a stand-in, which `start` replaces.
+  pub readonly contest: Contest,
+  // The round that's on the screen, counting from 1. After a match, any of them can be replayed.
+  pub readonly round_number: Int = 1,
+}
+  claim 1 <= @round_number <= round_count
+  // Each screen has the round that it's about, so none is skipped, and none is shown up early.
+  claim {
+    (played, is_between) = (@contest.rounds.size, @contest.is_between_rounds())
+    match @phase {
+      :lobby => true
+      :picking => @round_number == played + 1 and is_between
+      :playing => @round_number == played and not is_between
+      :drumroll | :result => @round_number == played and is_between
+      :replay => (@round_number == played or played == round_count) and is_between
+      :summary => played == round_count and is_between
+    }
+  }
+  // It's one match from the first pick to the summary, unless the player walks out.
+  claim every method {
+    if old @is_in_match() { @contest.continues(old @contest) }
+  }
+  claim every method except [start, play_again] { @contest.continues(old @contest) }
+  claim every method except [leave] {
+    if @phase == :lobby { old @phase == :lobby }
+  }
+  // A match that has been left can't be taken up again.
+  claim every method except [start] {
+    if old @phase == :lobby { @phase == :lobby }
+  }
+
+spec fn Show.is_in_match(self) -> Bool { @phase is not (:lobby | :summary) }
+
+spec fn Show.is_at_start_of(self, contest: Contest) -> Bool {
+  @phase == :picking and identical(@contest, contest)
+}
+
+pub fn Show.new() -> Show { Show { phase: :lobby, contest: Contest(:monty, 0) } }
+
+// This is none until the player has picked a door.
+pub fn Show.round(self) -> read Round? {
+  claim if @phase is :playing | :drumroll | :result | :replay {
+    result is some(round) and identical(round, @contest.rounds[@round_number - 1])
+  }
+
+  claim if @phase == :picking { result is none }
+
+  @contest.rounds.get(@round_number - 1)
+}
+
+// The habits that the player is told of.
+pub fn Show.dossier(self) -> Habits? {
+  claim result is none or result == @contest.habits
+  claim (result is none) == (@contest.host == :stranger and @phase != :summary)
+
+  if @phase == :summary { @contest.habits } else { known_habits(@contest.host) }
+}
+
+// A win isn't counted until the door opens, or the total would give it away.
+pub fn Show.winnings(self) -> Int {
+  spec told = @contest.rounds.size - if @phase == :drumroll { 1 } else { 0 }
+  claim result == @contest.rounds[..told].sum(round => round.winnings())
+
+  @contest.winnings() - if @phase == :drumroll { @round()?.winnings() else 0 } else { 0 }
+}
+
+pub fn Show.start(edit self, host: Host, seed: Int) {
+  claim if old @phase == :lobby {
+    @is_at_start_of(Contest(host, seed))
+  } else {
+    identical(self, old self)
+  }
+
+  if @phase == :lobby {
+    self = Show { phase: :picking, contest: Contest(host, seed) }
+  }
+}
+
+pub fn Show.play_again(edit self, seed: Int) {
+  claim @contest.host == old @contest.host
+  claim if old @phase == :summary {
+    @is_at_start_of(Contest(@contest.host, seed))
+  } else {
+    identical(self, old self)
+  }
+
+  if @phase == :summary {
+    self = Show { phase: :picking, contest: Contest(@contest.host, seed) }
+  }
+}
+
+pub fn Show.leave(edit self) {
+  claim @phase == :lobby
+
+  @phase = :lobby
+}
+
+pub fn Show.pick(edit self, door: Door) {
+  claim if old @phase == :picking {
+    @phase == :playing and @round()?.stage.pick == door
+  } else {
+    identical(self, old self)
+  }
+
+  if @phase != :picking { return }
+  @contest.pick(door)
+  @phase = :playing
+}
+
+pub fn Show.advance(edit self, ms: Int) {
+  require ms >= 0
+  claim if old @phase == :playing {
+    @phase is :playing | :drumroll
+  } else {
+    identical(self, old self)
+  }
+
+  if @phase != :playing { return }
+  @contest.advance(ms)
+  if @contest.is_between_rounds() { @phase = :drumroll }
+}
+
+pub fn Show.press(edit self) {
+  claim if old @phase == :playing and old @round() is some(before) and before.can_press() {
+    @phase == :drumroll and @round()?.outcome?.choice == before.stage.spotlight
+  }
+
+  if @phase != :playing { return }
+  @contest.press()
+  if @contest.is_between_rounds() { @phase = :drumroll }
+}
+
+pub fn Show.open_the_door(edit self) {
+  claim @phase == if old @phase == :drumroll { Phase.result } else { old @phase }
+
+  if @phase == :drumroll { @phase = :result }
+}
+
+// Until the summary, the only replay is of the round that has just been played.
+pub fn Show.replay(edit self, number: Int) {
+  is_offered = match @phase {
+    :result => number == @round_number
+    :summary => 1 <= number <= round_count
+    else => false
+  }
+
+  if not is_offered { return }
+  @round_number = number
+  @phase = :replay
+}
+
+pub fn Show.move_on(edit self) {
+  claim if old @phase is :result | :replay {
+    @phase is :picking | :summary
+  } else {
+    identical(self, old self)
+  }
+
+  if @phase is not (:result | :replay) { return }
+  if @contest.is_over() {
+    @phase = :summary
+  } else {
+    @round_number += 1
+    @phase = :picking
+  }
+}
