@@ -26,6 +26,8 @@ pub fn play_again() { @show.play_again(Random.below(Int.max_value())) }
 
 pub fn leave() { @show.leave() }
 
+pub fn walk_out() { @show.walk_out() }
+
 pub fn pick(door: Door) {
   if @phase != :picking { return }
   @show.pick(door)

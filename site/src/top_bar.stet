@@ -12,15 +12,14 @@ action ask_to_leave() {
   skip if running
 
   game.pause()
-  if game.show.contest.is_over()
-      or await dialog.confirm(
-        "Leave this match?",
-        detail: "Its winnings won't count.",
-        accept: "Leave",
-        decline: "Keep playing",
-      ) {
-    game.leave()
-  }
+  if game.show.contest.is_over() { return game.leave() }
+  is_sure = await dialog.confirm(
+    "Leave this match?",
+    detail: "Its winnings won't count.",
+    accept: "Leave",
+    decline: "Keep playing",
+  )
+  if is_sure { game.walk_out() }
 }
 
 pub view TopBar() {

@@ -1,5 +1,5 @@
 import test_tabs { BrowserTab, css, wait }
-import ./helpers { doors_with, open_game, start_round, text_of }
+import ./helpers { doors_with, open_game, start_round, switch_to, text_of, wait_until }
 
 with test_tabs
 
@@ -105,4 +105,27 @@ test "leaving during the last drumroll asks nothing, and the match still counts"
 
   tab.click("Back to the hosts")
   expect tab.texts(css(".best"))[0].starts_with("Best $")
+}
+
+test "no key sets the show going behind the help or the question about leaving" {
+  tab = start_round(7)
+  wait(2s)
+  tab.click(each("How to play", "Back to the hosts"))
+  tab.press("p")
+  expect tab.count(css("dialog")) == 1 and not is_moving(tab)
+}
+
+test "a player who thinks better of leaving has the same match to go on with" {
+  tab = start_round(7)
+  wait(2s)
+  switch_to(tab, 5)
+  tab.click("Next round")
+  tab.click("Pick door 3")
+  wait_until(() => doors_with(tab, "open").size == 2)
+  open = doors_with(tab, "open")
+  tab.click("Back to the hosts")
+  if each(true, false) { tab.click("Keep playing") } else { tab.press("escape") }
+  tab.click("Resume")
+  expect text_of(tab, ".standing span") == "Round 2 of 5|Won $11,000"
+  expect doors_with(tab, "held") == [3] and doors_with(tab, "open") == open
 }

@@ -32,7 +32,7 @@ pub type Show {
     if old @is_in_match() { @contest.continues(old @contest) }
   }
   claim every method except [start, play_again] { @contest.continues(old @contest) }
-  claim every method except [leave] {
+  claim every method except [leave, walk_out] {
     if @phase == :lobby { old @phase == :lobby }
   }
   // A match that has been left can't be taken up again.
@@ -100,7 +100,15 @@ pub fn Show.play_again(edit self, seed: Int) {
   }
 }
 
+// Goes back to the lobby, unless that would lose a match.
 pub fn Show.leave(edit self) {
+  claim if @contest.is_over() { @phase == :lobby } else { identical(self, old self) }
+
+  if @contest.is_over() { @phase = :lobby }
+}
+
+// Gives the match up. A claim in app.stet says that the player is asked first.
+pub fn Show.walk_out(edit self) {
   claim @phase == :lobby
 
   @phase = :lobby
