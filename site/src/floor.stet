@@ -1,22 +1,12 @@
 // The studio floor, where a round is played.
-import ./art/scene { Scene }
+import ./art/scene { Scene, scene_of }
 import ./art/theater { Theater }
 import ./controls { Controls }
 import ./dossier { Dossier }
 import ./game
 import ./notes { Notes }
 import ./rules/doors { Reveals, all_doors, last_reveal, prize_after }
-import ./rules/round { Round }
-import ./rules/show { Phase }
 import ./words { dollars }
-
-fn scene_of(round: Round, phase: Phase) -> Scene {
-  match round.outcome {
-    some(outcome) if phase == :result => Scene.revealed(round.stage, round.clock, outcome)
-    some(outcome) => Scene.in_suspense(round.stage, round.clock, outcome.choice)
-    none => Scene.during(round.stage, round.clock)
-  }
-}
 
 pub view Floor() {
   live host = game.show.contest.host

@@ -1,6 +1,7 @@
 // What to draw on the stage at one instant, in the drawing's own units.
 import ../rules/doors { Door }
-import ../rules/round { Outcome }
+import ../rules/round { Outcome, Round }
+import ../rules/show { Phase }
 import ../rules/stage { Stage, entrance_ms }
 
 pub const width = 1200.0
@@ -52,6 +53,33 @@ pub fn Scene.revealed(stage: Stage, clock: Int, outcome: Outcome) -> Scene {
   scene.spotlight = outcome.prize_door
   scene.pose.gesture = if outcome.is_win() { :cheer } else { :shrug }
   scene
+}
+
+pub fn scene_of(round: Round, phase: Phase) -> Scene {
+  // Until the result, the only open doors are the host's goats, and the prize isn't in the scene.
+  claim if phase != :result {
+    result.opened == round.stage.opened and result.prize_door is none
+  }
+
+  claim if phase != :result {
+    every door in result.opened { not round.hides_prize_at(door) and result.held != door }
+  }
+
+  // The lit door is the one that a press would take, and then the one that it took.
+  claim if round.can_press() { result.spotlight == round.stage.spotlight }
+  claim if round.is_over() and phase != :result { result.spotlight == result.held }
+  claim result.held == (round.outcome?.choice else round.stage.pick)
+
+  // The result shows the prize where it has been all along.
+  claim if round.is_over() and phase == :result {
+    result.prize_door is some(door) and round.hides_prize_at(door) and result.opened.has(door)
+  }
+
+  match round.outcome {
+    some(outcome) if phase == :result => Scene.revealed(round.stage, round.clock, outcome)
+    some(outcome) => Scene.in_suspense(round.stage, round.clock, outcome.choice)
+    none => Scene.during(round.stage, round.clock)
+  }
 }
 
 fn pose_during(stage: Stage, clock: Int) -> Pose {

@@ -90,8 +90,21 @@ pub fn Stage.move_ms(self) -> Int {
   }
 }
 
+// How far the spotlight has to go, which is a whole lap to come back to the same door.
+spec fn steps_right(from: Door, to: Door) -> Int {
+  if to > from { to - from } else { to - from + door_count }
+}
+
 pub fn Stage.move_spotlight(edit self, now: Int) {
   claim @opened == old @opened and @pick == old @pick
+  claim @host == old @host and @move == old @move and @move_since == old @move_since
+
+  // It moves on, and passes over no closed door, so each of them gets its turn.
+  claim @spotlight_since == now
+  claim every door in all_doors {
+    @opened.has(door)
+      or steps_right(old @spotlight, @spotlight) <= steps_right(old @spotlight, door)
+  }
 
   @spotlight = next_lit(@opened, @spotlight)
   @spotlight_since = now
