@@ -1,22 +1,7 @@
-import test_tabs { BrowserTab, css, wait }
-import ./helpers { doors_with, start_match, text_of }
+import test_tabs { css, wait }
+import ./helpers { hurry_through_match, hurry_through_round, start_match, text_of }
 
 with test_tabs
-
-// Presses as soon as the spotlight is on, and returns where the prize turned out to be.
-fn hurry_through_round(tab: BrowserTab) -> Int {
-  tab.click("Pick door 7")
-  wait(1500ms)
-  tab.press("space")
-  wait(1600ms)
-  prize_door = doors_with(tab, "winner")[0]
-  tab.click(if tab.is_visible("Next round") { "Next round" } else { "Final score" })
-  prize_door
-}
-
-fn hurry_through_match(tab: BrowserTab) -> List<Int> {
-  List.filled_by(5, _ => hurry_through_round(tab))
-}
 
 test "Play again keeps the host, and every match hides its prizes afresh" {
   set_time_limit(5m)

@@ -65,3 +65,18 @@ pub fn open_replay(tab: BrowserTab) {
   wait(1600ms)
   tab.click("See the replay")
 }
+
+// Presses as soon as the spotlight is on, and returns where the prize turned out to be.
+pub fn hurry_through_round(tab: BrowserTab) -> Int {
+  tab.click("Pick door 7")
+  wait(1500ms)
+  tab.press("space")
+  wait(1600ms)
+  prize_door = doors_with(tab, "winner")[0]
+  tab.click(if tab.is_visible("Next round") { "Next round" } else { "Final score" })
+  prize_door
+}
+
+pub fn hurry_through_match(tab: BrowserTab) -> List<Int> {
+  List.filled_by(5, _ => hurry_through_round(tab))
+}

@@ -6,6 +6,7 @@ const nervous = Habits { pausing: :slows, opening: :whim, glancing: :steady }
 fn odds_after(habits: Habits, pick: Door, moves: [Move]) -> Odds {
   var stage = Stage(pick), odds = Odds.even()
   for move in moves {
+    if move == :open and not stage.may_open() { panic("the host can't open that door") }
     odds = odds.after(habits, stage, move)
     stage.begin(move, 0)
   }
