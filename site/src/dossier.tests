@@ -1,6 +1,6 @@
 // These hold the habits that the page lists against the odds that it shows.
 import test_tabs { BrowserTab, css, wait }
-import ./helpers { start_match, text_of }
+import ./helpers { open_game, start_match, text_of }
 import ./rules/doors { all_doors }
 import ./rules/habits { Glancing, Opening, Pausing }
 import ./rules/hosts { Host }
@@ -104,6 +104,14 @@ fn check_odds(tab: BrowserTab, host: Host) {
     expect tab.count(css(".host.as-{host.name}")) == 1
     expect cells[2] == follow_replay(tab, habits, 2 * number)[choice - 1]
     tab.click("Final score")
+  }
+}
+
+test "the lobby lists each host's own habits, and rehearses with him" {
+  tab = open_game()
+  for host in Host.all {
+    tab.click(host.full_name)
+    expect listed(tab) == billing(host) and tab.count(css(".host.as-{host.name}")) == 1
   }
 }
 

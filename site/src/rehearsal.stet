@@ -29,6 +29,6 @@ pub view Rehearsal(host: Host) {
   }
 
   if @contest.rounds.last() is some(round) {
-    <Theater host={host} scene={Scene.during(round.stage, round.clock)}/>
+    <Theater host={@contest.host} scene={Scene.during(round.stage, round.clock)}/>
   }
 }
