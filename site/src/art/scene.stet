@@ -30,6 +30,19 @@ pub data Scene {
 }
 
 pub fn Scene.during(stage: Stage, clock: Int) -> Scene {
+  // The odds count every move, so each has to have a look of its own, at the door where it's made.
+  claim match result.pose.gesture {
+    :walk => stage.move == :walk
+    :ponder => stage.move == :pause
+    :sweat => stage.move == :linger
+    :present | :stand => stage.move == :open
+    :look_left => stage.move == :glance_left
+    :look_right => stage.move == :glance_right
+    :cheer | :shrug => false
+  }
+
+  claim stage.move == :walk or identical(result.pose.x, door_x(stage.host))
+
   Scene {
     pose: pose_during(stage, clock),
     opened: stage.opened,

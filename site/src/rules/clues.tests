@@ -1,5 +1,5 @@
 import ./habits { Habits }
-import ./helpers { footage_of }
+import ./helpers { footage_of, whole_round }
 
 fn clues_of(habits: Habits, pick: Door, script: Str) -> List<Clue> {
   clues_in(Replay(habits, footage_of(pick, script), 20_000))
@@ -18,4 +18,29 @@ test "each clue names the door where it happened, and the door that it says most
 test "a pause that means nothing changes nothing" {
   clues = clues_of(Habits { pausing: :idle, opening: :whim, glancing: :steady }, 9, "wpl")
   expect clues.map(clue => clue.swing is none) == [false, true, true]
+}
+
+test "all through a round, a clue tells of the biggest change that came at its own moment" (
+  habits: Habits,
+  prize: Door,
+  pick: Door,
+  seed: Int,
+) {
+  set_time_limit(120s)
+  replay = whole_round(habits, prize, pick, seed).replay()
+  clues = clues_in(replay)
+  expect clues.filter(clue => clue.move == :open).map(clue => clue.door)
+    == replay.final_reading().stage.opened
+  for clue in clues {
+    (before, after) = (replay.reading_at(clue.at - 1), replay.reading_at(clue.at))
+    expect clue.door == before.stage.host and clue.move == after.stage.move
+    if clue.swing is some(swing) {
+      expect swing.from == before.odds.of(swing.door) and swing.to == after.odds.of(swing.door)
+    }
+
+    size = clue.swing.map(swing => (swing.to - swing.from).abs()) else 0.0
+    for door in all_doors.filter(it => not after.stage.is_open(it)) {
+      expect (after.odds.of(door) - before.odds.of(door)).abs() < size + 1e-9
+    }
+  }
 }

@@ -1,5 +1,7 @@
 import ./doors { Door }
 import ./footage { Footage, Shot }
+import ./habits { Habits }
+import ./round { Round }
 import ./stage { Move, Stage }
 
 // Reads moves that are written a letter each: walk, pause, linger, open, and < or > for a glance.
@@ -34,4 +36,11 @@ pub fn footage_of(pick: Door, script: Str) -> Footage {
   }
 
   footage
+}
+
+// A round in which nobody pressed, so that the host opened all ten goats.
+pub fn whole_round(habits: Habits, prize: Door, pick: Door, seed: Int) -> Round {
+  var round = Round(habits, prize, pick, seed)
+  round.advance(3_600_000)
+  round
 }

@@ -1,4 +1,5 @@
-import ./helpers { footage_of }
+import ./habits { Habits }
+import ./helpers { footage_of, whole_round }
 
 test "each visit leaves its mark under the door where it happened" {
   footage = footage_of(9, "w pw plw o>w po<w")
@@ -14,4 +15,22 @@ test "each visit leaves its mark under the door where it happened" {
 
 test "a second visit adds to the first" {
   expect marks_at(footage_of(9, "wwwwwwwwww pw w plw"), 11) == [:paused, :lingered]
+}
+
+test "all through a round, each pause and glance leaves one mark" (
+  habits: Habits,
+  prize: Door,
+  pick: Door,
+  seed: Int,
+) {
+  footage = whole_round(habits, prize, pick, seed).footage
+  for door in doors.all_doors {
+    marks = marks_at(footage, door)
+    moves =
+      footage.shots.filter(it => it.is_new_move and it.stage.host == door).map(it => it.stage.move)
+    expect marks.count(it => it is :paused | :lingered) == moves.count(it => it == :pause)
+    expect marks.count(it => it == :lingered) == moves.count(it => it == :linger)
+    expect marks.count(it => it == :glanced_left) == moves.count(it => it == :glance_left)
+    expect marks.count(it => it == :glanced_right) == moves.count(it => it == :glance_right)
+  }
 }
