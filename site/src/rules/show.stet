@@ -128,6 +128,7 @@ pub fn Show.pick(edit self, door: Door) {
 
 pub fn Show.advance(edit self, ms: Int) {
   require ms >= 0
+  claim if @phase != old @phase { @round()?.outcome?.ending == :timed_out }
   claim if old @phase == :playing {
     @phase is :playing | :drumroll
   } else {

@@ -95,16 +95,18 @@ spec fn steps_right(from: Door, to: Door) -> Int {
   if to > from { to - from } else { to - from + door_count }
 }
 
+// The spotlight has passed over no closed door on its way from `from`, so each gets its turn.
+spec fn Stage.lights_door_after(self, from: Door) -> Bool {
+  every door in all_doors {
+    @opened.has(door) or steps_right(from, @spotlight) <= steps_right(from, door)
+  }
+}
+
 pub fn Stage.move_spotlight(edit self, now: Int) {
   claim @opened == old @opened and @pick == old @pick
   claim @host == old @host and @move == old @move and @move_since == old @move_since
 
-  // It moves on, and passes over no closed door, so each of them gets its turn.
-  claim @spotlight_since == now
-  claim every door in all_doors {
-    @opened.has(door)
-      or steps_right(old @spotlight, @spotlight) <= steps_right(old @spotlight, door)
-  }
+  claim @spotlight_since == now and @lights_door_after(old @spotlight)
 
   @spotlight = next_lit(@opened, @spotlight)
   @spotlight_since = now
@@ -114,6 +116,13 @@ pub fn Stage.begin(edit self, move: Move, now: Int) {
   proved require move != :open or @may_open()
   claim @opened == if move == :open { old @opened + [old @host] } else { old @opened }
   claim @pick == old @pick and @move == move and @move_since == now
+
+  // The host moves the spotlight only by opening the door that it's on.
+  claim if @opened.has(old @spotlight) {
+    @lights_door_after(old @spotlight)
+  } else {
+    @spotlight == old @spotlight
+  }
 
   // Every goat shrinks the prize, and no other move changes it.
   claim if move == :open { @prize() < old @prize() } else { @prize() == old @prize() }
