@@ -40,28 +40,74 @@ The rules are in site/src/rules, which has no vars or views.
 
 **Proved,** for every host, seed and timing:
 
+*The prize and the switch*
+
 - The prize never moves. All five are placed when the match begins, before any pick.
 - The host never opens the prize's door or the player's, and no door is opened twice.
-- A host keeps the same habits throughout a match. Except for the Stranger's, they're the listed ones.
-- The spotlight is always on a closed door, and once it's on, a press takes that door.
+- The spotlight is always on a closed door, and skips none. Once it's on, a press takes that door.
 - There's one switch, since nothing changes a round that's over.
-- The prize shrinks with every reveal, and a round is played for its value at the end.
-- The chances of the host's next moves add up to one, and each gets exactly its share of the rolls.
-- No tell is a sure thing: only opening a door rules it out as the prize's.
-- The replay's odds have no hindsight. They start even, and each moment's come from the moment
-  before, the host's habits and the next shot of the footage.
+- A round that times out keeps the first pick, and times out only after the whole of the last call.
+- The prize shrinks with every reveal. Its door pays its value at the end, other doors pay nothing,
+  and the total is the sum of the rounds, without the one whose drumroll is playing.
+- Until the result, the scene that the stage is drawn from has no prize in it. Each of the host's
+  moves has a gesture of its own there.
 
-**Kept by the design:** the footage holds only what was on the stage. The prize's door is private to
-the round and the match, and the code that works out the odds imports neither.
+*The host*
+
+- A host keeps the same habits throughout a match, and acts by them. Every move is the one that they
+  choose for the next roll of that round's dice, which were seeded before any pick.
+- The chances of his next moves add up to one, and each gets exactly its share of the rolls.
+- His pauses and glances lean the way that their words say, and no habit wears off as goats come out.
+- No tell is a sure thing: whatever he does, short of opening a door, he might do wherever the
+  prize is. When he moves depends only on what could be seen.
+- The habits that a match lists are the ones that he has. The Stranger's are listed only at its end.
+
+*The odds*
+
+- The footage is what happened on the stage, in order, with nothing added or left out.
+- The replay's odds have no hindsight. They start even, and each moment's come by Bayes' formula
+  from the moment before, the next shot of the footage and the habits of that match's host.
+- Each line of the summary has its own round's doors, prize, winnings and last odds.
+
+*The match*
+
+- A match is five rounds, one at a time, and a finished round stays as it ended.
+- It's one match from the first pick to the summary. An unfinished one is given up only after a yes
+  in a dialog, and can't then be taken up again.
+- "Play again" keeps the host, and every match that's played is dealt from a new random number.
+
+**Where the proofs stop:**
+
+- No claim says what a view draws, or which step a button calls. That's only tested.
+- The match's rules are proved of each step of a `Show`. That game.stet keeps one `Show`, and never
+  puts another in its place, is only tested.
+- The odds are proved to follow the formula in floating point, with no bound on its rounding.
+- Nothing is proved about how random the dice are, or how a match's prizes and seeds are drawn.
+- A claim says nothing of a call that panics or never ends. Those in app.stet, about the dialog and
+  the random number, also rely on Stet's experimental model of a page.
+
+**Kept by the compiler:** the prize's door is private to the round and the match until the round is
+over. By package.stet, only a round can make a replay, only a match can make a round, and only the
+show and the lobby's rehearsal can make a match.
+
+**Checked at run time:** the range of a door, a roll or a count of goats, and that no step of the
+clock is negative, wherever the compiler hasn't proved it.
 
 **Only tested:**
 
-- That the odds are the right ones. They're compared with sums done by hand, with counts of simulated
+- That the dice are fair, by counting over many matches against every host. One round's prize says
+  nothing of another's, no round repeats, and his opening moves tell no more than the odds say. The
+  Stranger's habits say nothing of the prizes.
+- That the odds come out right. They're compared with sums done by hand, with counts of simulated
   rounds that look alike, and with how often the favorite really wins.
-- That the footage matches what was shown, and that each habit does what its words say.
+- That the odds on the screen follow from the habits on the screen, clue by clue, for every host and
+  for the Stranger as he's unmasked.
+- How strong each habit is, and that his choice of goat fits its words. That last is proved only for
+  the end of a long pause.
 - That reading a host pays better than guessing or waiting.
 - That a round ends if nobody presses. It's left to chance, so there's no fixed limit on how long.
-- The totals, verdicts, marks and graphs, the controls, the saved scores and the fit on a phone.
+- The host's route, the verdicts, commentary, marks and graphs, the controls, the saved scores and
+  the fit on a phone.
 
 The sound is played in a test, but nobody has listened to it.
 
@@ -69,8 +115,8 @@ The sound is played in a test, but nobody has listened to it.
 
 | In site/src | |
 |-|-|
-| rules/ | The stage, habits, round and match, and the odds that are worked out afterward |
-| game.stet | The match in progress, and its clock |
+| rules/ | The stage, habits, round, match and order of screens, and the odds and the scorecard |
+| game.stet | The show in progress, and its clock |
 | art/ | The SVG of the set, the doors and the hosts |
 | replay/ | The replay and its two graphs |
 | lobby.stet, floor.stet, summary.stet | The other screens |
