@@ -19,6 +19,16 @@ test "pausing stops the show, and Space then resumes it without spending the swi
   expect is_moving(tab) and tab.count(css(".buzzer")) == 1
 }
 
+test "a double click on Resume doesn't spend the switch" {
+  set_time_limit(120s)
+  tab = start_round(7)
+  wait(2s)
+  tab.click("Pause")
+  tab.point_at("Resume", 20.0, 20.0)
+  tab.double_click("Resume")
+  expect doors_with(tab, "held") == [7] and is_moving(tab)
+}
+
 test "a pause between rounds doesn't hold up the next one" {
   tab = open_game()
   tab.click("Play against Monty")
