@@ -1,5 +1,5 @@
 import test_tabs { BrowserTab, css, wait }
-import ./helpers { doors_with, open_game, open_replay, start_round }
+import ./helpers { doors_with, open_game, open_replay, start_round, text_of }
 
 with test_tabs
 
@@ -63,4 +63,75 @@ test "pressing things at random never breaks the page" {
   if each(true, false) { open_replay(tab) }
   tab.run_random_steps(40)
   expect tab.is_visible("The Host Hesitates")
+}
+
+// The buttons that lead to a paused show.
+const interruptions: List<List<Text>> = [
+  ["Pause"],
+  ["How to play", "Got it"],
+  ["Back to the hosts", "Keep playing"],
+]
+
+// Taps twice at the same place in the window, whatever is there by the second time.
+fn double_tap(tab: BrowserTab, label: Str) {
+  tab.hover(label)
+  button = tab.bounding_box(label)
+  (x, y) = (button.x + button.width / 2.0, button.y + button.height / 2.0)
+  for _ in 0..2 {
+    surface = css(if tab.count(css("dialog")) > 0 { "dialog" } else { "html" })
+    corner = tab.bounding_box(surface)
+    tab.finger_down(surface, x - corner.x, y - corner.y)
+    tab.finger_up()
+    wait(100ms)
+  }
+}
+
+fn press_twice(tab: BrowserTab, label: Str, is_finger: Bool) {
+  if is_finger { double_tap(tab, label) } else { tab.double_click(label) }
+  wait(500ms)
+}
+
+// Whether the replay is playing by itself, and began at the beginning.
+fn plays_from_the_start(tab: BrowserTab) -> Bool {
+  tab.is_visible("Stop") and (tab.value("Time").to_int() else panic("no time")) < 2000
+}
+
+test "from the lobby to the next match, pressing a button twice does only what that button says" {
+  set_time_limit(5m)
+  (width, height, is_finger) = each((1280, 800, false), (360, 640, true), (844, 390, true))
+  tab = open_game()
+  tab.resize(width, height)
+
+  // Asking about the layout moves the test to Chromium, which knows what's under the pointer.
+  expect fits_across(tab)
+  press_twice(tab, "Play against Monty", is_finger)
+  for number in 1..=5 {
+    expect text_of(tab, ".round-number") == "Round {number} of 5" and tab.is_visible("Pick a door")
+    press_twice(tab, if number == 1 { "Pick for me" } else { "Pick door 7" }, is_finger)
+    wait(2s)
+    if number == 1 {
+      for labels in interruptions {
+        for label in labels { press_twice(tab, label, is_finger) }
+
+        press_twice(tab, "Resume", is_finger)
+        expect tab.count(css(".buzzer")) == 1
+      }
+    }
+
+    expect tab.count(css(".buzzer")) == 1
+    tab.press("space")
+    wait(1600ms)
+    if number % 2 == 0 {
+      press_twice(tab, "See the replay", is_finger)
+      expect plays_from_the_start(tab)
+    }
+
+    press_twice(tab, if number < 5 { "Next round" } else { "Final score" }, is_finger)
+  }
+
+  press_twice(tab, "Replay round 1", is_finger)
+  expect plays_from_the_start(tab)
+  press_twice(tab, "Final score", is_finger)
+  press_twice(tab, "Play again", is_finger)
+  expect text_of(tab, ".round-number") == "Round 1 of 5" and tab.is_visible("Pick a door")
 }
