@@ -1,6 +1,7 @@
 // A game of twelve doors, one switch, and a host who can't keep a straight face.
 import widgets/dialog
 import widgets/tooltips
+import ./clicks
 import ./floor { Floor }
 import ./game
 import ./help { Help }
@@ -26,7 +27,7 @@ task show_the_stage {
 }
 
 view Page() {
-  <main class="studio dark" on.keydown={keys.hear(event)}>
+  <main class="studio dark" on.keydown={keys.hear(event)} on.pointerup={clicks.note_release(event)}>
     <TopBar/>
     match game.phase {
       :lobby => <Lobby/>

@@ -1,4 +1,5 @@
 // The middle of the console: what the player is asked to do next.
+import ./clicks
 import ./game
 import ./rules/round { Outcome, Round }
 import ./words { dollars }
@@ -37,7 +38,7 @@ view Buzzer(round: Round) {
     class.stay={@lit == round.stage.pick}
     disabled={not round.can_press()}
     autofocus={round.can_press()}
-    on.pointerdown={if event.button == 0 { game.press() }}
+    on.pointerdown={if event.button == 0 and not clicks.may_be_second_half(event) { game.press() }}
     on.click={game.press()}
   >
     if not round.can_press() {

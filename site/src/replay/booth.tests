@@ -75,10 +75,14 @@ test "dragging down the graph moves through the round" {
   tab = start_round(7)
   wait(9s)
   open_replay(tab)
+  wait(500ms)
   graph = tab.bounding_box(css(".evidence"))
   tab.point_at(css(".evidence"), 50.0, 2.0)
   tab.pointer_down()
   tab.point_at(css(".evidence"), 50.0, graph.height / 2.0)
+  expect text_of(tab, ".time") == "4.5 s"
+
+  // Letting go is a click, whose place is rounded down to a whole pixel.
   tab.pointer_up()
   tab.point_at(css(".evidence"), 50.0, 2.0)
   expect text_of(tab, ".time") == "4.4 s"

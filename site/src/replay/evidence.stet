@@ -1,5 +1,6 @@
 // The replay's main graph: what the evidence said about each door at every moment.
 import ../art/scene { door_x, width }
+import ../clicks
 import ../rules/doors { all_doors }
 import ../rules/replay { Reading, Replay }
 import ../rules/round { Outcome }
@@ -26,12 +27,16 @@ pub view Evidence(replay: Replay, outcome: Outcome, at: Int, on.seek: Int) {
   }
 
   // A finger has to tap, since dragging one scrolls the page. The keyboard has the slider.
+  fn drag_to(event: PointerEvent) {
+    if not event.touch and not clicks.may_be_second_half(event) { seek_to(event) }
+  }
+
   <div
     class="evidence"
     role="presentation"
     on.click={seek_to(event)}
-    on.pointerdown={if not event.touch { seek_to(event) }}
-    on.pointermove={if not event.touch and event.pressure > 0.0 { seek_to(event) }}
+    on.pointerdown={drag_to(event)}
+    on.pointermove={if event.pressure > 0.0 { drag_to(event) }}
   >
     <Ribbons replay={replay} outcome={outcome}/>
     for second in tick_seconds(replay.length) {
