@@ -1,4 +1,4 @@
-import test_tabs { css }
+import test_tabs { BrowserTab, css, wait }
 import ./helpers { host_does, host_door, start_round, wait_until }
 
 with test_tabs
@@ -14,4 +14,24 @@ test "a pause is noted under the door where the host stands, and a long one repl
   wait_until(() => host_does(tab, "sweat"))
   expect tab.is_visible("HMMMM…")
   expect tab.count(css(".notes-{host_door(tab)} .lingered:last-child")) == 1
+}
+
+// Whether all of every mark under a door is inside that door's box, which hides what spills out.
+fn shows_whole_marks(tab: BrowserTab, door: Int) -> Bool {
+  if tab.count(css(".notes-{door} .mark")) == 0 { return true }
+  box = tab.bounding_box(css(".notes-{door}"))
+  tab.bounding_boxes(css(".notes-{door} .mark")).all(
+    mark => box.x <= mark.x
+      and mark.x + mark.width <= box.x + box.width
+      and box.y <= mark.y
+      and mark.y + mark.height <= box.y + box.height
+  )
+}
+
+test "on a phone, the newest marks under a busy door can be seen" {
+  set_time_limit(120s)
+  tab = start_round(7)
+  tab.resize(360, 640)
+  wait(55s)
+  expect tab.count(css(".notes-5 .mark")) == 7 and shows_whole_marks(tab, 5)
 }
