@@ -1,5 +1,5 @@
 import test_tabs { BrowserTab, css, wait }
-import ./helpers { host_does, host_door, start_round, wait_until }
+import ./helpers { host_does, host_door, start_match, start_round, wait_until }
 
 with test_tabs
 
@@ -34,4 +34,37 @@ test "on a phone, the newest marks under a busy door can be seen" {
   tab.resize(360, 640)
   wait(55s)
   expect tab.count(css(".notes-5 .mark")) == 7 and shows_whole_marks(tab, 5)
+}
+
+// These are the narrowest and the widest window of each layout, and some common ones.
+const windows = [
+  (320, 568),
+  (390, 844),
+  (640, 900),
+  (641, 900),
+  (900, 700),
+  (901, 700),
+  (1280, 800),
+  (2560, 1440),
+  (568, 320),
+  (667, 375),
+  (844, 390),
+  (1280, 480),
+]
+
+test "when a door has all the marks that it keeps, each can be seen in a window of any size" {
+  set_time_limit(5m)
+  tab = start_match(:dex)
+  tab.click("Pick door 1")
+  while tab.count(css(".last-call")) == 0 { wait(2s) }
+
+  tab.press("p")
+  expect tab.count(css(".notes-5 .mark")) == most_marks and tab.count(css(".notes-5 .passed")) <= 1
+  var cramped = List<(Int, Int)>()
+  for (width, height) in windows {
+    tab.resize(width, height)
+    if not all_doors.all(door => shows_whole_marks(tab, door)) { cramped.push((width, height)) }
+  }
+
+  expect cramped == []
 }
