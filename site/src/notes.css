@@ -1,6 +1,7 @@
-.notes { --mark: 0.95rem; padding-block: 0.35rem; background: #0f0717; }
+.notes { --largest: 0.95rem; --across: 4; padding-block: 0.35rem; background: #0f0717; }
 ol { margin: 0; list-style: none; }
 li {
+  container-type: inline-size;
   display: flex;
   flex-wrap: wrap;
   gap: 3px;
@@ -8,12 +9,15 @@ li {
   align-items: center;
   height: 2.6rem;
   margin: 0;
-  padding-inline: 0.6vw;
+  padding-inline: 1.5px;
   overflow: hidden;
   border-inline-start: 1px solid var(--panel);
 }
 li:last-child { border-inline-end: 1px solid var(--panel); }
 
+/* A door keeps eight marks, as two rows of four or four rows of two. They shrink to fit its width. */
+li .mark { --mark: min(var(--largest), (100cqw + 2.5px) / var(--across) - 3px); }
+li .passed { margin-inline: calc(var(--mark) * 0.15); }
 .mark { flex: none; width: var(--mark); height: var(--mark); border-radius: 50%; }
 .passed { width: calc(var(--mark) * 0.7); height: 3px; border-radius: 2px; background: #9a82b3; }
 .paused { background: var(--cream); scale: 0.8; }
@@ -38,12 +42,12 @@ li:last-child { border-inline-end: 1px solid var(--panel); }
 .legend > span { display: flex; gap: 0.35rem; align-items: center; }
 
 @media (max-width: 900px) {
-  .notes { --mark: 0.65rem; }
+  .notes { --largest: 0.65rem; --across: 2; }
   li { height: 3.3rem; }
 }
 
 @media (max-height: 480px) {
-  .notes { --mark: 0.65rem; }
+  .notes { --largest: 0.6rem; --across: 4; }
   li { height: 1.5rem; }
   .legend { display: none; }
 }

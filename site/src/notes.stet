@@ -3,7 +3,7 @@ import ./rules/doors { all_doors }
 import ./rules/footage { Footage }
 import ./rules/marks { Mark, marks_at }
 
-// Only this many fit under a door, so older ones drop off in a very long round.
+// Only this many fit under a door (notes.css), so older ones drop off late in a round.
 const most_marks = 8
 
 pub view Notes(footage: Footage?) {
