@@ -1,5 +1,5 @@
 import test_tabs { css, wait }
-import ../helpers { doors_with, open_replay, start_round, text_of, wait_until }
+import ../helpers { doors_with, open_replay, start_match, start_round, text_of, wait_until }
 import ../rules/habits { Habits }
 import ../rules/helpers as rules
 
@@ -44,4 +44,20 @@ test "the best press of the round is told so" with test_tabs {
   // Door 5's odds are 53%, so the dot is just under halfway up to $12,000.
   height = (tab.attribute(css("circle.yours"), "cy") else "").to_float() else 0.0
   expect 76.0 < height < 78.0
+}
+
+// In the third round, Percy leaves the player's door shut just before the press, which says nothing.
+test "a press isn't beaten by an earlier one at the same door and odds" with test_tabs {
+  set_time_limit(120s)
+  tab = start_match(:percy)
+  for number in 1..=3 {
+    if number > 1 { tab.click("Next round") }
+    tab.click("Pick door 7")
+    wait(8s)
+    open_replay(tab)
+  }
+
+  expect tab.texts(css(".offer"))
+    == ["Your choice: door 4 at 8.0 s 44% odds on $11,000, worth $4,857"]
+  expect tab.count(css("circle.best")) == 0
 }
