@@ -42,8 +42,7 @@ fn remarks(verdict: Verdict, outcome: Outcome) -> (Text, Text) {
 pub view Timing(replay: Replay, outcome: Outcome, at: Int, on.seek: Int) {
   live remark = remarks(judge(replay, outcome.choice), outcome)
   live last = replay.final_reading()
-  live best = replay.best_offer()
-  live was_beaten = @best.worth(@best.stage.spotlight) > @last.worth(outcome.choice)
+  live better = replay.better_offer(outcome.choice)
 
   <section class="panel timing">
     <hgroup><h2>{@remark.0}</h2><p>{@remark.1}</p></hgroup>
@@ -51,9 +50,9 @@ pub view Timing(replay: Replay, outcome: Outcome, at: Int, on.seek: Int) {
     <button class="plain offer yours" on.click={on.seek(replay.length)}>
       <Offer title="Your choice" reading={@last} door={outcome.choice} at={replay.length}/>
     </button>
-    if @was_beaten {
-      <button class="plain offer best" on.click={on.seek(@best.at)}>
-        <Offer title="Best press" reading={@best} door={@best.stage.spotlight} at={@best.at}/>
+    if @better is some(best) {
+      <button class="plain offer best" on.click={on.seek(best.at)}>
+        <Offer title="Best press" reading={best} door={best.stage.spotlight} at={best.at}/>
       </button>
     } else {
       <small>"The spotlight never offered you anything better."</small>

@@ -73,3 +73,9 @@ pub fn Replay.best_offer(self) -> Reading {
 
   best
 }
+
+// The best offer, if it beat what the player chose in the end.
+pub fn Replay.better_offer(self, choice: Door) -> Reading? {
+  best = @best_offer()
+  if best.worth(best.stage.spotlight) > @final_reading().worth(choice) { best } else { none }
+}

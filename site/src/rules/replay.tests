@@ -56,6 +56,36 @@ test "the best offer is for the door that was lit, and not for the favorite" {
   expect best.at == 1400 and best.stage.spotlight == 1
 }
 
+// This presses at each moment of a round in turn, and keeps its own note of the best so far.
+test "a press is said to be beaten only when an earlier one was worth more in whole dollars" (
+  habits: Habits,
+  prize: Door,
+  pick: Door,
+  seed: Int,
+) {
+  set_time_limit(120s)
+  var round = Round(habits, prize, pick, seed), most = 0.0
+  round.advance(1400)
+
+  // Every move and every turn of the spotlight lasts a multiple of 20 ms.
+  while round.clock < 10_000 {
+    var pressed = copy round
+    pressed.press()
+    choice = pressed.outcome?.choice else panic("the press did nothing")
+    replay = pressed.replay()
+    yours = replay.final_reading().worth(choice)
+    if replay.better_offer(choice) is some(offer) {
+      worth = offer.worth(offer.stage.spotlight)
+      expect worth.round() > yours.round() and worth == most
+    } else {
+      expect most < yours + 1.0
+    }
+
+    most = max(most, yours)
+    round.advance(20)
+  }
+}
+
 // If the real host's dice and the replay's arithmetic ever parted ways, these would drift apart.
 test "in real rounds, the favorite wins as often as its odds say" {
   set_time_limit(120s)
