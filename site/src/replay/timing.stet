@@ -46,7 +46,7 @@ pub view Timing(replay: Replay, outcome: Outcome, at: Int, on.seek: Int) {
 
   <section class="panel timing">
     <hgroup><h2>{@remark.0}</h2><p>{@remark.1}</p></hgroup>
-    <WorthGraph replay={replay} choice={outcome.choice} at={at}/>
+    <WorthGraph replay={replay} choice={outcome.choice} better={@better} at={at}/>
     <button class="plain offer yours" on.click={on.seek(replay.length)}>
       <Offer title="Your choice" reading={@last} door={outcome.choice} at={replay.length}/>
     </button>
@@ -60,9 +60,7 @@ pub view Timing(replay: Replay, outcome: Outcome, at: Int, on.seek: Int) {
   </section>
 }
 
-view WorthGraph(replay: Replay, choice: Door, at: Int) {
-  live best = replay.best_offer()
-  live best_y = dollars_y(@best.worth(@best.stage.spotlight))
+view WorthGraph(replay: Replay, choice: Door, better: Reading?, at: Int) {
   live your_y = dollars_y(replay.final_reading().worth(choice))
 
   <figure>
@@ -73,7 +71,10 @@ view WorthGraph(replay: Replay, choice: Door, at: Int) {
       <text y="164">"0 s"</text>
       <text x={graph_width} y="164" text-anchor="end">{seconds(replay.length)}</text>
       <path class="now" d="M {time_x(replay, at)} 0 V {graph_height}"/>
-      <circle class="best" cx={time_x(replay, @best.at)} cy={@best_y} r="5"/>
+      if better is some(best) {
+        best_y = dollars_y(best.worth(best.stage.spotlight))
+        <circle class="best" cx={time_x(replay, best.at)} cy={best_y} r="5"/>
+      }
       <circle class="yours" cx={graph_width} cy={@your_y} r="5"/>
     </svg>
     <figcaption>

@@ -46,7 +46,8 @@ test "the best press of the round is told so" with test_tabs {
   expect 76.0 < height < 78.0
 }
 
-// In the third round, Percy leaves the player's door shut just before the press, which says nothing.
+// In the third round, Percy leaves the player's door shut just before the press, which says
+// nothing.
 test "a press isn't beaten by an earlier one at the same door and odds" with test_tabs {
   set_time_limit(120s)
   tab = start_match(:percy)

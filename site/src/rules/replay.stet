@@ -74,8 +74,10 @@ pub fn Replay.best_offer(self) -> Reading {
   best
 }
 
-// The best offer, if it beat what the player chose in the end.
+// The best offer, if it beat what the player chose in the end. Worths are shown in whole dollars,
+// and equal ones can differ in a float's last bits, so a smaller gain doesn't count.
 pub fn Replay.better_offer(self, choice: Door) -> Reading? {
   best = @best_offer()
-  if best.worth(best.stage.spotlight) > @final_reading().worth(choice) { best } else { none }
+  gain = best.worth(best.stage.spotlight) - @final_reading().worth(choice)
+  if gain >= 1.0 { best } else { none }
 }
