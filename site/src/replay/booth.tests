@@ -88,6 +88,16 @@ test "dragging down the graph moves through the round" {
   expect text_of(tab, ".time") == "4.4 s"
 }
 
+test "an arrow key on the slider moves the replay by a tenth of a second" {
+  set_time_limit(120s)
+  tab = start_round(7)
+  wait(9s)
+  open_replay(tab)
+  tab.type("Time", "4000")
+  tab.press_in("Time", "right")
+  expect text_of(tab, ".time") == "4.1 s"
+}
+
 test "the clues can be stepped through, and each is put into words" {
   tab = start_round(7)
   wait(9s)
