@@ -98,6 +98,29 @@ test "an arrow key on the slider moves the replay by a tenth of a second" {
   expect text_of(tab, ".time") == "4.1 s"
 }
 
+test "either way, the arrow keys go through a whole replay in steps that show, and miss no light" {
+  set_time_limit(120s)
+  (start, key, end) =
+    each(("0", "right", "3000"), ("0", "up", "3000"), ("3000", "left", "0"), ("3000", "down", "0"))
+  tab = start_round(7)
+  wait(3s)
+  open_replay(tab)
+  tab.type("Time", start)
+  var lit = Set<Int>()
+  while tab.value("Time") != end {
+    before = text_of(tab, ".time")
+    tab.press_in("Time", key)
+    expect text_of(tab, ".time") != before
+    if doors_with(tab, "winner") == [] {
+      for door in doors_with(tab, "lit") { lit.add(door) }
+    }
+  }
+
+  expect lit.size == 4
+  tab.press_in("Time", key)
+  expect tab.value("Time") == end
+}
+
 test "the clues can be stepped through, and each is put into words" {
   tab = start_round(7)
   wait(9s)
