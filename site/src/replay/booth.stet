@@ -11,6 +11,9 @@ import ./evidence { Evidence, OddsRow }
 import ./playhead { playhead }
 import ./timing { Timing }
 
+// The slider's own step is a millisecond, so that it can rest on a clue or on the very end.
+const arrow_step_ms = 100
+
 pub view Booth(round: Round, outcome: Outcome) {
   live replay = round.replay()
   live clues = clues_in(@replay)
@@ -69,6 +72,10 @@ view Transport(length: Int, clues: [Clue], head: playhead) {
       max={length}
       value={head.at}
       on.input={head.seek(value)}
+      on.keydown.left.prevent={head.seek(head.at - arrow_step_ms)}
+      on.keydown.down.prevent={head.seek(head.at - arrow_step_ms)}
+      on.keydown.right.prevent={head.seek(head.at + arrow_step_ms)}
+      on.keydown.up.prevent={head.seek(head.at + arrow_step_ms)}
     />
     <span class="time">{seconds(head.at)}</span>
   </div>
