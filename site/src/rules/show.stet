@@ -135,6 +135,11 @@ pub fn Show.advance(edit self, ms: Int) {
     identical(self, old self)
   }
 
+  // The round on the screen gets all of that time, unless it times out first.
+  claim if @phase == :playing and old @round() is some(before) {
+    @round() is some(after) and after.clock == before.clock + ms
+  }
+
   if @phase != :playing { return }
   @contest.advance(ms)
   if @contest.is_between_rounds() { @phase = :drumroll }
