@@ -12,11 +12,28 @@ shrinks the prize.
 It's written in Stet, and needs Node 22.15 or later. Stet's pages are experimental, and this one has
 only been tried in Chromium.
 
+## Open questions for the owner
+
+The brief doesn't settle these. Each says what happens today.
+
+- **Should a match outlast a reload?** Reloading or closing the tab loses it without a warning. It
+  could be saved, or the browser could ask first.
+- **Should leaving after the fifth round ask first?** The score counts, but a player who leaves
+  before the summary never sees it, or the Stranger unmasked.
+- **Should the Stranger's replays wait until the end?** Their odds use his secret habits, so they
+  give those away, and can call a press "Misread" when the player couldn't have known.
+- **Do two habits promise too much?** Lou "seldom passes a goat", and passes about one in three.
+  Percy "rarely opens a goat within two doors" of the prize, and does so on 15% of his visits at
+  first and 30% at the end, against 56% elsewhere. The odds use the true chances.
+- **Should a door keep more than eight marks?** Older ones drop off unannounced, though the odds
+  still count them. In 900 trial rounds, that began only once the prize was $3,000 or less.
+- **Should a match with pauses, or at the slower pace, count as a best?** It does.
+
 ## How to play
 
 1. **Choose a host.** Each has three habits: when he pauses, which goats he opens, and where he
    glances. The Stranger's are drawn afresh for each match, and are kept secret until it ends.
-2. **Pick a door, and watch.** The marks under the doors record what he did at each.
+2. **Pick a door, and watch.** The marks under each door record the last eight things he did there.
 3. **Press the button, or Space,** when the spotlight is on the door that you want.
 4. **Study the replay.** Under each door is a ribbon that's as wide as its odds, with time running
    down. Step through the clues, and compare your press with the best that the spotlight offered.
@@ -31,6 +48,9 @@ Where the brief was silent, these were decided:
   does the prize's. The host has no part in that.
 - The spotlight visits your own door too, and a press there stays with it.
 - The host stops when two doors are left. If you haven't pressed six seconds later, you keep yours.
+- While the host is walking, Space is the press, whichever button has the focus. So after a pause,
+  one Space resumes and a second one switches. A double click on Resume only resumes.
+- The replay names a better press than yours only if it was worth at least a dollar more.
 - The replay ends at your press, since you saw nothing after it. It colors the prize's ribbon in
   hindsight, but that plays no part in the odds.
 
@@ -57,7 +77,7 @@ The rules are in site/src/rules, which has no vars or views.
 - A host keeps the same habits throughout a match, and acts by them. Every move is the one that they
   choose for the next roll of that round's dice, which were seeded before any pick.
 - The chances of his next moves add up to one, and each gets exactly its share of the rolls.
-- His pauses and glances lean the way that their words say, and no habit wears off as goats come out.
+- His pauses and glances lean the way that their words say, however many goats are out.
 - No tell is a sure thing: whatever he does, short of opening a door, he might do wherever the
   prize is. When he moves depends only on what could be seen.
 - The habits that a match lists are the ones that he has. The Stranger's are listed only at its end.
@@ -72,8 +92,8 @@ The rules are in site/src/rules, which has no vars or views.
 *The match*
 
 - A match is five rounds, one at a time, and a finished round stays as it ended.
-- It's one match from the first pick to the summary. An unfinished one is given up only after a yes
-  in a dialog, and can't then be taken up again.
+- It's one match from the first pick to the summary. While the page stays open, an unfinished one is
+  given up only after a yes in a dialog, and can't then be taken up again.
 - "Play again" keeps the host, and every match that's played is dealt from a new random number.
 
 **Where the proofs stop:**
@@ -86,9 +106,9 @@ The rules are in site/src/rules, which has no vars or views.
 - A claim says nothing of a call that panics or never ends. Those in app.stet, about the dialog and
   the random number, also rely on Stet's experimental model of a page.
 
-**Kept by the compiler:** the prize's door is private to the round and the match until the round is
-over. By package.stet, only a round can make a replay, only a match can make a round, and only the
-show and the lobby's rehearsal can make a match.
+**Kept by the compiler:** no screen can read the prize's door until the round is over, or play a
+copy of the round to find it. By package.stet, only game.stet and the lobby's rehearsal can start a
+match or move one on, only a match can make a round, and only a round can make a replay.
 
 **Checked at run time:** the range of a door, a roll or a count of goats, and that no step of the
 clock is negative, wherever the compiler hasn't proved it.
@@ -103,9 +123,12 @@ clock is negative, wherever the compiler hasn't proved it.
 - That the odds on the screen follow from the habits on the screen, clue by clue, for every host and
   for the Stranger as he's unmasked.
 - How strong each habit is, and that his choice of goat fits its words. That last is proved only for
-  the end of a long pause.
+  the end of a long pause. It also fades as he grows restless: each door that he leaves shut makes
+  him likelier to open the next, and after 18 in a row, any goat will do.
 - That reading a host pays better than guessing or waiting.
 - That a round ends if nobody presses. It's left to chance, so there's no fixed limit on how long.
+- That the best press in a replay is the best of all the moments in that round.
+- That a double click or tap does only what its button says, and that every mark can be seen.
 - The host's route, the verdicts, commentary, marks and graphs, the controls, the saved scores and
   the fit on a phone.
 
