@@ -1,5 +1,5 @@
 import test_tabs { BrowserTab, css, wait }
-import ./helpers { host_does, host_door, start_match, start_round, wait_until }
+import ./helpers { host_does, host_door, start_match, start_round, wait_until, windows }
 
 with test_tabs
 
@@ -35,22 +35,6 @@ test "on a phone, the newest marks under a busy door can be seen" {
   wait(55s)
   expect tab.count(css(".notes-5 .mark")) == 7 and shows_whole_marks(tab, 5)
 }
-
-// These are the narrowest and the widest window of each layout, and some common ones.
-const windows = [
-  (320, 568),
-  (390, 844),
-  (640, 900),
-  (641, 900),
-  (900, 700),
-  (901, 700),
-  (1280, 800),
-  (2560, 1440),
-  (568, 320),
-  (667, 375),
-  (844, 390),
-  (1280, 480),
-]
 
 test "when a door has all the marks that it keeps, each can be seen in a window of any size" {
   set_time_limit(5m)

@@ -1,5 +1,6 @@
-import test_tabs { css, wait }
-import ../helpers { start_round }
+import test_tabs { BoundingBox, BrowserTab, css, wait }
+import ../helpers { doors_with, start_round, switch_to, windows }
+import ../rules/doors { Door }
 
 with test_tabs
 
@@ -9,5 +10,52 @@ test "on a phone, the curtain doesn't hide the start of door 1's tag" {
   tab = start_round(1)
   tab.resize(390, 800)
   wait(2s)
+  expect doors_with(tab, "held") == [1]
   tab.point_at(css(".tag"), 3.0, tab.bounding_box(css(".tag")).height / 3.0)
+}
+
+// The tag's two top corners and its tip, as shares of its width and height.
+const outline = [(0.03, 0.2), (0.97, 0.2), (0.5, 0.88)]
+
+fn middle(box: BoundingBox) -> F64 { box.x + box.width / 2.0 }
+
+fn expect_whole_tag(tab: BrowserTab, door: Door, sizes: [(Int, Int)]) {
+  expect doors_with(tab, "held") == [door]
+  for size in sizes {
+    tab.resize(size.0, size.1)
+    (tag, stage) = (tab.bounding_box(css(".tag")), tab.bounding_box(css(".theater")))
+    expect stage.x <= tag.x and tag.x + tag.width <= stage.x + stage.width and stage.y <= tag.y
+
+    // Its tip comes down on the top of its own door.
+    frame = tab.bounding_box(css(".held .frame"))
+    expect (middle(tag) - middle(frame)).abs() < 1.0
+    expect (frame.y - (tag.y + tag.height)).abs() < tag.height / 4.0
+    for (across, down) in outline {
+      tab.point_at(css(".tag"), across * tag.width, down * tag.height)
+    }
+  }
+}
+
+// Picks a door and switches to its mirror image, looking at the tag on every screen.
+fn follow_tag(pick: Door, sizes: [(Int, Int)]) {
+  choice = 13 - pick
+  tab = start_round(pick)
+  expect_whole_tag(tab, pick, sizes)
+  switch_to(tab, choice)
+  expect_whole_tag(tab, choice, sizes)
+  tab.click("See the replay")
+  expect_whole_tag(tab, pick, sizes)
+  tab.click(css(".offer.yours"))
+  expect_whole_tag(tab, choice, sizes)
+}
+
+// The stage has three shapes: upright on a phone, on its side, and in a large window.
+test "at every door, the whole tag shows and points at it, in the round and in its replay" {
+  set_time_limit(5m)
+  follow_tag(each(1..=6), [(390, 800), (844, 390), (1280, 800)])
+}
+
+test "beside either curtain, the whole tag shows in a window of any size" {
+  set_time_limit(5m)
+  follow_tag(each(1, 12), [(360, 640)] + windows)
 }
