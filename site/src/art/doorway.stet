@@ -30,12 +30,12 @@ pub view Doorway(door: Door, scene: Scene) {
     </g>
     <path class="frame" d={arch}/>
     <g transform="translate(0 -104)"><text class="door-number" y="11">"{door}"</text></g>
-    if scene.held == door { <Tag/> }
   </g>
 }
 
-view Tag() {
-  <g transform="translate(0 -152)">
+// The tag over the player's door.
+pub view Tag(door: Door) {
+  <g transform="translate({door_x(door)} 106)">
     <g class="tag">
       <path d="M -30 -34 H 30 q 8 0 8 8 v 10 q 0 8 -8 8 H 8 L 0 0 L -8 -8 H -30 q -8 0 -8 -8 v -10 q 0 -8 8 -8 Z"/>
       <text y="-15">"YOURS"</text>

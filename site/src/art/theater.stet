@@ -2,7 +2,7 @@
 import ../rules/doors { all_doors }
 import ../rules/hosts { Host }
 import ./confetti { Confetti }
-import ./doorway { Doorway }
+import ./doorway { Doorway, Tag }
 import ./figure { Figure }
 import ./scene { Scene, door_x, width }
 import ./set { Backdrop, Curtains, Spotlight }
@@ -21,5 +21,7 @@ pub view Theater(host: Host, scene: Scene) {
     <Figure host={host} pose={scene.pose}/>
     <Curtains/>
     if scene.prize_door is some(door) and scene.held == door { <Confetti door={door}/> }
+    // The tag comes last, so that nothing can hide it.
+    if scene.held is some(door) { <Tag door={door}/> }
   </svg>
 }
