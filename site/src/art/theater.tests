@@ -1,5 +1,7 @@
 import test_tabs { BoundingBox, BrowserTab, css, wait }
-import ../helpers { doors_with, start_round, switch_to, windows }
+import ../helpers {
+  doors_with, host_does, host_door, start_match, start_round, switch_to, wait_until, windows,
+}
 import ../rules/doors { Door }
 
 with test_tabs
@@ -58,4 +60,15 @@ test "at every door, the whole tag shows and points at it, in the round and in i
 test "beside either curtain, the whole tag shows in a window of any size" {
   set_time_limit(5m)
   follow_tag(each(1, 12), [(360, 640)] + windows)
+}
+
+test "on a phone, the arrow of a glance off the end of the row stays on the stage" {
+  set_time_limit(120s)
+  tab = start_match(:sal)
+  tab.click("Pick door 2")
+  wait(18s)
+  wait_until(() => host_does(tab, "look_right"))
+  tab.resize(390, 800)
+  (arrow, stage) = (tab.bounding_box(css(".gaze")), tab.bounding_box(css(".theater")))
+  expect host_door(tab) == 12 and arrow.x + arrow.width <= stage.x + stage.width
 }
