@@ -16,6 +16,9 @@ test "on a phone, the curtain doesn't hide the start of door 1's tag" {
   tab.point_at(css(".tag"), 3.0, tab.bounding_box(css(".tag")).height / 3.0)
 }
 
+// The stage has three shapes: upright on a phone, on its side, and in a large window.
+const shapes = [(390, 800), (844, 390), (1280, 800)]
+
 // The tag's two top corners and its tip, as shares of its width and height.
 const outline = [(0.03, 0.2), (0.97, 0.2), (0.5, 0.88)]
 
@@ -51,10 +54,9 @@ fn follow_tag(pick: Door, sizes: [(Int, Int)]) {
   expect_whole_tag(tab, choice, sizes)
 }
 
-// The stage has three shapes: upright on a phone, on its side, and in a large window.
 test "at every door, the whole tag shows and points at it, in the round and in its replay" {
   set_time_limit(5m)
-  follow_tag(each(1..=6), [(390, 800), (844, 390), (1280, 800)])
+  follow_tag(each(1..=6), shapes)
 }
 
 test "beside either curtain, the whole tag shows in a window of any size" {
@@ -71,4 +73,28 @@ test "on a phone, the arrow of a glance off the end of the row stays on the stag
   tab.resize(390, 800)
   (arrow, stage) = (tab.bounding_box(css(".gaze")), tab.bounding_box(css(".theater")))
   expect host_door(tab) == 12 and arrow.x + arrow.width <= stage.x + stage.width
+}
+
+test "wherever the host glances, the arrow's point shows, and is on the side that he looks to" {
+  set_time_limit(5m)
+  tab = start_match(:sal)
+  tab.click("Pick door 2")
+  var glances = List<(Int, Bool)>()
+  for _ in 0..6 {
+    wait_until(() => tab.count(css(".gaze")) == 1)
+    is_left = host_does(tab, "look_left")
+    glances.push((host_door(tab), is_left))
+    for size in shapes {
+      tab.resize(size.0, size.1)
+      point = css(".gaze :last-child")
+      box = tab.bounding_box(point)
+      expect (middle(box) < middle(tab.bounding_box(css(".host .tie")))) == is_left
+      tab.point_at(point, box.width * if is_left { 0.1 } else { 0.9 }, box.height / 2.0)
+    }
+
+    wait(1s)
+  }
+
+  // These are the ones that come closest to a curtain.
+  expect glances.has((1, true)) and glances.has((11, false)) and glances.has((12, false))
 }
