@@ -1,6 +1,6 @@
 // The host, drawn with his feet at the origin. His costume's colors are in figure.css.
 import ../rules/hosts { Host }
-import ./scene { Gesture, Pose, width }
+import ./scene { Gesture, Pose, door_spacing, width }
 
 pub view Figure(host: Host, pose: Pose) {
   // His legs follow the ground that he's covered, so they stop when the show does.
@@ -152,9 +152,11 @@ view Aside(pose: Pose) {
     :ponder => <Bubble x={@side * 84} half_width={42} words="hmm…"/>
     :sweat => <Bubble x={@side * 116} half_width={66} words="HMMMM…"/>
     :look_left | :look_right => {
+      // Looking outward from an end door, there's room before the curtain for just the arrow's head.
+      has_room = 0.0 < pose.x + F64(pose.turn) * 2.0 * door_spacing < width
       <g class="gaze" transform="translate(0 -133) scale({pose.turn} 1)">
-        <path stroke-dasharray="1 11" d="M 40 0 H 90"/>
-        <path d="M 86 -11 L 98 0 L 86 11"/>
+        if has_room { <path stroke-dasharray="1 11" d="M 40 0 H 90"/> }
+        <path d="M {if has_room { 98 } else { 42 }} 0 m -12 -11 l 12 11 l -12 11"/>
       </g>
     }
     else => {}
