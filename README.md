@@ -22,9 +22,6 @@ The brief doesn't settle these. Each says what happens today.
   before the summary never sees it, or the Stranger unmasked.
 - **Should the Stranger's replays wait until the end?** Their odds use his secret habits, so they
   give those away, and can call a press "Misread" when the player couldn't have known.
-- **Do two habits promise too much?** Lou "seldom passes a goat", and passes about one in three.
-  Percy "rarely opens a goat within two doors" of the prize, and does so on 15% of his visits at
-  first and 30% at the end, against 56% elsewhere. The odds use the true chances.
 - **Should a door keep more than eight marks?** Older ones drop off unannounced, though the odds
   still count them. In 900 trial rounds, that began only once the prize was $3,000 or less.
 - **Should a match with pauses, or at the slower pace, count as a best?** It does.
@@ -53,6 +50,8 @@ Where the brief was silent, these were decided:
 - The replay names a better press than yours only if it was worth at least a dollar more.
 - The replay ends at your press, since you saw nothing after it. It colors the prize's ribbon in
   hindsight, but that plays no part in the odds.
+- A habit's words promise no more than its chances. A host who prefers the closest goat opens "about
+  two goats in three", and one who keeps clear of the prize is only "less likely" to open one there.
 
 ## The rules that it keeps
 
@@ -128,7 +127,8 @@ clock is negative, wherever the compiler hasn't proved it.
 - That reading a host pays better than guessing or waiting.
 - That a round ends if nobody presses. It's left to chance, so there's no fixed limit on how long.
 - That the best press in a replay is the best of all the moments in that round.
-- That a double click or tap does only what its button says, and that every mark can be seen.
+- That a double click or tap does only what its button says.
+- That every mark can be seen, and so can the whole YOURS tag and the point of a glance's arrow.
 - The host's route, the verdicts, commentary, marks and graphs, the controls, the saved scores and
   the fit on a phone.
 

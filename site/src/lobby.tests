@@ -22,3 +22,14 @@ test "choosing a host puts him on the stage, and lists his habits" {
   tab.click("The Stranger")
   expect tab.is_visible("His pauses mean something")
 }
+
+test "Lou's and Percy's choices of goat promise no more than they do" {
+  tab = open_tab("/")
+  tab.click("Lazy Lou")
+  expect tab.texts(css(".dossier li:nth-child(2) div > *"))
+    == ["Prefers the closest goat", "Opens about two goats in three, so watch what he skips."]
+
+  tab.click("Sir Percy Prudent")
+  expect tab.texts(css(".dossier li:nth-child(2) div > *"))
+    == ["Keeps clear of the prize", "Less likely to open a goat within two doors of it."]
+}

@@ -12,8 +12,8 @@ pub table Pausing | title: Str               | detail: Str {
 
 pub table Opening | title: Str                 | detail: Str {
   whim            | "Opens goats on a whim"    | "Any goat will do, once he's walked far enough."
-  closest         | "Prefers the closest goat" | "Seldom passes a goat, so watch what he skips."
-  shy             | "Keeps clear of the prize" | "Rarely opens a goat within two doors of it."
+  closest         | "Prefers the closest goat" | "Opens about two goats in three, so watch what he skips."
+  shy             | "Keeps clear of the prize" | "Less likely to open a goat within two doors of it."
 }
 
 pub table Glancing | title: Str                  | detail: Str {
