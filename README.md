@@ -22,9 +22,6 @@ The brief doesn't settle these. Each says what happens today.
   before the summary never sees it, or the Stranger unmasked.
 - **Should the Stranger's replays wait until the end?** Their odds use his secret habits, so they
   give those away, and can call a press "Misread" when the player couldn't have known.
-- **Should a door keep more than eight marks?** Older ones drop off unannounced, though the odds
-  still count them. In 900 trial rounds, that began only once the prize was $3,000 or less.
-- **Should a match with pauses, or at the slower pace, count as a best?** It does.
 
 ## How to play
 
@@ -52,6 +49,8 @@ Where the brief was silent, these were decided:
   hindsight, but that plays no part in the odds.
 - A habit's words promise no more than its chances. A host who prefers the closest goat opens "about
   two goats in three", and one who keeps clear of the prize is only "less likely" to open one there.
+- A door keeps only its last eight marks, but the replay's odds count them all. The help says so.
+- A match with pauses, or at the relaxed pace, still counts as a best.
 
 ## The rules that it keeps
 

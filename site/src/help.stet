@@ -26,7 +26,8 @@ pub view Help() {
         <li>
           <strong>"Watch the host."</strong>
           " He knows where it is, and never opens its door or yours. His habits give him away, "
-          "though no tell is a sure thing. The marks under the doors keep track for you."
+          "though no tell is a sure thing. The marks under the doors keep track for you. "
+          "A door keeps only its last eight marks, but the replay's odds count them all."
         </li>
         <li>
           <strong>"Press once."</strong>

@@ -1,5 +1,5 @@
 import test_tabs { BrowserTab, css, wait }
-import ./helpers { host_does, host_door, start_match, start_round, wait_until, windows }
+import ./helpers { host_does, host_door, open_game, start_match, start_round, wait_until, windows }
 
 with test_tabs
 
@@ -51,4 +51,14 @@ test "when a door has all the marks that it keeps, each can be seen in a window 
   }
 
   expect cramped == []
+}
+
+test "the help says how many marks a door keeps, and that the odds count them all" {
+  tab = open_game()
+  tab.click("How to play")
+  expect most_marks == 8
+  expect tab.has_text(
+    css("dialog"),
+    "A door keeps only its last eight marks, but the replay's odds count them all.",
+  )
 }

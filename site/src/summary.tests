@@ -1,5 +1,5 @@
 import test_tabs { BrowserTab, css, wait }
-import ./helpers { doors_with, open_game, text_of, wait_until }
+import ./helpers { doors_with, open_game, switch_to, text_of, wait_until }
 
 with test_tabs
 
@@ -99,6 +99,27 @@ test "the best match against a host outlasts a reload, and a worse one doesn't r
 
   tab.reload()
   expect tab.texts(css(".best"))[..3] == ["Best {won}", "Best $60,000", "Not played"]
+}
+
+test "a match with a pause, at the relaxed pace, counts as a best" {
+  set_time_limit(5m)
+  tab = open_game()
+  tab.store(:local, "records", `{"best": {"monty": 500}}`)
+  tab.click("Play against Monty")
+  tab.click("How to play")
+  tab.click("Relaxed pace")
+  tab.click("Got it")
+  for number in 1..=5 {
+    tab.click("Pick door 7")
+    tab.click("Pause")
+    tab.click("Resume")
+    switch_to(tab, 5)
+    tab.click(if number < 5 { "Next round" } else { "Final score" })
+  }
+
+  won = text_of(tab, ".total h2 strong")
+  tab.click("Choose another host")
+  expect amount(won) > 500 and tab.texts(css(".best"))[0] == "Best {won}"
 }
 
 test "the Stranger's habits are kept back until the end, and Play again starts afresh" {
