@@ -18,8 +18,6 @@ The brief doesn't settle these. Each says what happens today.
 
 - **Should a match outlast a reload?** Reloading or closing the tab loses it without a warning. It
   could be saved, or the browser could ask first.
-- **Should leaving after the fifth round ask first?** The score counts, but a player who leaves
-  before the summary never sees it, or the Stranger unmasked.
 - **Should the Stranger's replays wait until the end?** Their odds use his secret habits, so they
   give those away, and can call a press "Misread" when the player couldn't have known.
 
@@ -51,6 +49,8 @@ Where the brief was silent, these were decided:
   two goats in three", and one who keeps clear of the prize is only "less likely" to open one there.
 - A door keeps only its last eight marks, but the replay's odds count them all. The help says so.
 - A match with pauses, or at the relaxed pace, still counts as a best.
+- "Back to the hosts" asks first until the summary has been shown, and never after that. Once the
+  fifth round has ended, which includes its drumroll, the winnings count whatever the answer.
 
 ## The rules that it keeps
 
@@ -90,8 +90,8 @@ The rules are in site/src/rules, which has no vars or views.
 *The match*
 
 - A match is five rounds, one at a time, and a finished round stays as it ended.
-- It's one match from the first pick to the summary. While the page stays open, an unfinished one is
-  given up only after a yes in a dialog, and can't then be taken up again.
+- It's one match from the first pick to the summary. While the page stays open, one whose summary
+  hasn't been shown is left only after a yes in a dialog, and can't then be taken up again.
 - "Play again" keeps the host, and every match that's played is dealt from a new random number.
 
 **Where the proofs stop:**

@@ -12,7 +12,7 @@ import ./rules/show { Show }
 import ./summary { Summary }
 import ./top_bar { TopBar }
 
-// A match is given up only when the player has said so.
+// Until its summary has been shown, a match is left only when the player has said so.
 claim before Show.walk_out(_) { dialog.confirm returned true }
 
 // Every match is dealt from a random number that has just been drawn.

@@ -126,6 +126,10 @@ test "from the lobby to the next match, pressing a button twice does only what t
       expect plays_from_the_start(tab)
     }
 
+    if number == 5 {
+      for label in ["Back to the hosts", "Stay"] { press_twice(tab, label, is_finger) }
+    }
+
     press_twice(tab, if number < 5 { "Next round" } else { "Final score" }, is_finger)
   }
 

@@ -17,6 +17,7 @@ pub live round_number = @show.round_number
 pub live round = @show.round()
 pub live dossier = @show.dossier()
 pub live winnings = @show.winnings()
+pub live is_under_way = @show.is_under_way()
 pub live is_running = @phase == :playing and not @is_paused
 pub live move_on_label = if @show.contest.is_over() { "Final score" } else { "Next round" }
 

@@ -93,6 +93,15 @@ pub fn hurry_through_round(tab: BrowserTab) -> Int {
   prize_door
 }
 
+// Plays a whole match, and stops as the last round's drumroll begins.
+pub fn hurry_to_last_drumroll(tab: BrowserTab) {
+  for _ in 0..4 { _ = hurry_through_round(tab) }
+
+  tab.click("Pick door 7")
+  wait(1500ms)
+  tab.press("space")
+}
+
 pub fn hurry_through_match(tab: BrowserTab) -> List<Int> {
   List.filled_by(5, _ => hurry_through_round(tab))
 }

@@ -12,13 +12,14 @@ action ask_to_leave() {
   skip if running
 
   game.pause()
-  if game.show.contest.is_over() { return game.leave() }
-  is_sure = await dialog.confirm(
-    "Leave this match?",
-    detail: "Its winnings won't count.",
-    accept: "Leave",
-    decline: "Keep playing",
-  )
+  if not game.is_under_way { return game.leave() }
+  (question, detail, decline) = if game.show.contest.is_over() {
+    ("Leave without seeing your final score?", "Your winnings count either way.", "Stay")
+  } else {
+    ("Leave this match?", "Its winnings won't count.", "Keep playing")
+  }
+
+  is_sure = await dialog.confirm(question, detail: detail, accept: "Leave", decline: decline)
   if is_sure { game.walk_out() }
 }
 

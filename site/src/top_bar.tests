@@ -1,5 +1,8 @@
 import test_tabs { BrowserTab, css, wait }
-import ./helpers { doors_with, open_game, start_round, switch_to, text_of, wait_until }
+import ./helpers {
+  doors_with, hurry_through_match, hurry_through_round, hurry_to_last_drumroll, open_game,
+  start_match, start_round, switch_to, text_of, wait_until,
+}
 
 with test_tabs
 
@@ -101,20 +104,85 @@ test "a round plays through with the sound on" {
   expect tab.is_visible("See the replay") and tab.is_visible("Turn sound off")
 }
 
-test "leaving during the last drumroll asks nothing, and the match still counts" {
-  tab = open_game()
-  tab.click("Play against Monty")
-  for round in 1..=5 {
+const last_question = "Leave without seeing your final score?"
+
+test "leaving during the last drumroll asks first, and the match still counts" {
+  set_time_limit(5m)
+  tab = start_match(:monty)
+  hurry_to_last_drumroll(tab)
+  tab.click("Back to the hosts")
+  expect tab.is_visible(last_question)
+  tab.click("Leave")
+  expect tab.texts(css(".best"))[0].starts_with("Best $")
+}
+
+test "until the fifth round ends, the question is still about losing the match" {
+  set_time_limit(5m)
+  tab = start_match(:monty)
+  for _ in 0..4 { _ = hurry_through_round(tab) }
+
+  tab.click("Pick door 7")
+  wait(2s)
+  tab.click("Back to the hosts")
+  expect text_of(tab, "dialog :is(h2, p, button)")
+    == "Leave this match?|Its winnings won't count.|Keep playing|Leave"
+  tab.click("Leave")
+  expect tab.texts(css(".best"))[0] == "Not played"
+}
+
+test "staying at the last result keeps the Stranger masked, and after the summary nothing is asked" {
+  set_time_limit(5m)
+  tab = start_match(:stranger)
+  hurry_to_last_drumroll(tab)
+  wait(1600ms)
+  before = tab.screen()
+  tab.click("Back to the hosts")
+  expect text_of(tab, "dialog :is(h2, p, button)")
+    == "{last_question}|Your winnings count either way.|Stay|Leave"
+  if each(true, false) { tab.click("Stay") } else { tab.press("escape") }
+  expect tab.screen() == before
+  expect tab.is_visible("See the replay") and tab.is_visible("His pauses mean something")
+
+  tab.click("Final score")
+  expect tab.is_visible("The Stranger, unmasked")
+
+  // The fifth round's replay looks just as it did before the summary.
+  if each(some(2), some(5), none) is some(number) { tab.click("Replay round {number}") }
+  tab.click("Back to the hosts")
+  expect tab.count(css("dialog")) == 0 and tab.is_visible("Play against The Stranger")
+}
+
+test "leaving from the fifth round's own replay asks first, and the total is the best" {
+  set_time_limit(5m)
+  tab = start_match(:monty)
+  for number in 1..=5 {
+    if number > 1 { tab.click("Next round") }
     tab.click("Pick door 7")
-    wait(1500ms)
-    tab.press("space")
-    if round == 5 { break }
-    wait(1600ms)
-    tab.click("Next round")
+    switch_to(tab, 5)
   }
 
+  tab.click("See the replay")
+  won = text_of(tab, ".winnings")
   tab.click("Back to the hosts")
-  expect tab.texts(css(".best"))[0].starts_with("Best $")
+  expect tab.is_visible(last_question)
+  tab.click("Leave")
+  expect won != "$0" and tab.texts(css(".best"))[0] == "Best {won}"
+}
+
+test "seeing one match's summary doesn't stop the next match from asking" {
+  set_time_limit(5m)
+  tab = start_match(:monty)
+  _ = hurry_through_match(tab)
+  if each(true, false) {
+    tab.click("Play again")
+  } else {
+    tab.click("Choose another host")
+    tab.click("Play against Monty")
+  }
+
+  hurry_to_last_drumroll(tab)
+  tab.click("Back to the hosts")
+  expect tab.is_visible(last_question)
 }
 
 test "no key sets the show going behind the help or the question about leaving" {

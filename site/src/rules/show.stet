@@ -13,6 +13,7 @@ pub type Show {
   pub readonly contest: Contest,
   // The round that's on the screen, counting from 1. After a match, any of them can be replayed.
   pub readonly round_number: Int = 1,
+  has_shown_summary: Bool = false,
 }
   claim 1 <= @round_number <= round_count
   // Each screen has the round that it's about, so none is skipped, and none is shown up early.
@@ -35,6 +36,21 @@ pub type Show {
   claim every method except [leave, walk_out] {
     if @phase == :lobby { old @phase == :lobby }
   }
+  // The summary counts as shown from when it comes up, through any replays, until the next match.
+  claim if @has_shown_summary {
+    @phase is :summary | :replay | :lobby and @contest.is_over()
+  } else {
+    @phase != :summary
+  }
+  claim every method except [start, play_again] {
+    @has_shown_summary == (old @has_shown_summary or @phase == :summary)
+  }
+  // Nothing but walking out can take a match from a player who hasn't seen its summary.
+  claim every method except [walk_out] {
+    if old @is_under_way() {
+      @contest.continues(old @contest) and (@is_under_way() or @phase == :summary)
+    }
+  }
   // A match that has been left can't be taken up again.
   claim every method except [start] {
     if old @phase == :lobby { @phase == :lobby }
@@ -47,6 +63,15 @@ spec fn Show.is_at_start_of(self, contest: Contest) -> Bool {
 }
 
 pub fn Show.new() -> Show { Show { phase: :lobby, contest: Contest(:monty, 0) } }
+
+// Whether there's a match whose summary the player hasn't seen, and so something to lose.
+pub fn Show.is_under_way(self) -> Bool {
+  claim if @phase is :picking | :playing | :drumroll | :result { result }
+  claim if @phase is :lobby | :summary { not result }
+  claim if @phase == :replay { result == not @has_shown_summary }
+
+  @phase != :lobby and not @has_shown_summary
+}
 
 // This is none until the player has picked a door.
 pub fn Show.round(self) -> read Round? {
@@ -100,11 +125,11 @@ pub fn Show.play_again(edit self, seed: Int) {
   }
 }
 
-// Goes back to the lobby, unless that would lose a match.
+// Goes back to the lobby, unless that would lose a match or skip its summary.
 pub fn Show.leave(edit self) {
-  claim if @contest.is_over() { @phase == :lobby } else { identical(self, old self) }
+  claim if old @is_under_way() { identical(self, old self) } else { @phase == :lobby }
 
-  if @contest.is_over() { @phase = :lobby }
+  if not @is_under_way() { @phase = :lobby }
 }
 
 // Gives the match up. A claim in app.stet says that the player is asked first.
@@ -184,6 +209,7 @@ pub fn Show.move_on(edit self) {
   if @phase is not (:result | :replay) { return }
   if @contest.is_over() {
     @phase = :summary
+    @has_shown_summary = true
   } else {
     @round_number += 1
     @phase = :picking
