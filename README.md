@@ -16,8 +16,6 @@ only been tried in Chromium.
 
 The brief doesn't settle these. Each says what happens today.
 
-- **Should a match outlast a reload?** Reloading or closing the tab loses it without a warning. It
-  could be saved, or the browser could ask first.
 - **Should the Stranger's replays wait until the end?** Their odds use his secret habits, so they
   give those away, and can call a press "Misread" when the player couldn't have known.
 
@@ -51,6 +49,9 @@ Where the brief was silent, these were decided:
 - A match with pauses, or at the relaxed pace, still counts as a best.
 - "Back to the hosts" asks first until the summary has been shown, and never after that. Once the
   fifth round has ended, which includes its drumroll, the winnings count whatever the answer.
+- A match isn't saved. From its start until its summary has been shown, the browser asks before a
+  reload or before the tab closes, and the show pauses for a player who stays. **Some browsers won't
+  ask,** above all on phones, and none can if it crashes or discards the tab. The match is then lost.
 
 ## The rules that it keeps
 
@@ -126,6 +127,8 @@ clock is negative, wherever the compiler hasn't proved it.
 - That reading a host pays better than guessing or waiting.
 - That a round ends if nobody presses. It's left to chance, so there's no fixed limit on how long.
 - That the best press in a replay is the best of all the moments in that round.
+- That the browser is told to ask before a reload just while there's a match to lose, and that a
+  player who stays has the same match to go on with.
 - That a double click or tap does only what its button says.
 - That every mark can be seen, and so can the whole YOURS tag and the point of a glance's arrow.
 - The host's route, the verdicts, commentary, marks and graphs, the controls, the saved scores and

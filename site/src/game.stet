@@ -1,4 +1,5 @@
 // The show that's on the page, with its clock and its dice.
+import router
 import ./frames { Ticker }
 import ./rules/doors { Door, door_count }
 import ./rules/hosts { Host }
@@ -70,10 +71,17 @@ task play {
   record_if_over()
 }
 
-// The show waits for someone who has gone to another window.
+// A match isn't saved, so the browser asks before it reloads or closes the page.
+task guard_the_match {
+  run while @is_under_way
+
+  await router.ask_before_leaving("Leave this match?")
+}
+
+// The show waits for someone who has gone to another window, or is being asked whether to leave.
 task pause_when_away {
   loop {
-    await Window.wait_for(["blur"])
+    await Window.wait_for(["blur", "beforeunload"])
     pause()
   }
 }

@@ -1,5 +1,8 @@
-import test_tabs { css, wait }
-import ./helpers { hurry_through_match, hurry_through_round, start_match, text_of }
+import test_tabs { BrowserTab, css, open_tab, wait }
+import ./helpers {
+  doors_with, hurry_through_match, hurry_through_round, hurry_to_last_drumroll, open_game,
+  start_match, start_round, switch_to, text_of, wait_until,
+}
 
 with test_tabs
 
@@ -32,4 +35,75 @@ test "a match whose last round times out keeps the first pick, and is recorded f
   expect cells[1] == "9" and cells[3] == "$500"
   tab.reload()
   expect tab.texts(css(".best"))[..3] == ["Not played", "Best {won}", "Not played"]
+}
+
+// A test's tab always agrees to go, so each of these questions ends its match.
+fn asks_before_reload(tab: BrowserTab) -> Bool {
+  tab.reload()
+  tab.browser_messages() == ["Leave site?"]
+}
+
+test "the browser asks before a reload, from the start of a match to its last replay" {
+  set_time_limit(5m)
+  tab = start_match(:monty)
+  match each("first pick", "round 2", "last drumroll", "last result", "last replay") {
+    "first pick" => {}
+    "round 2" => {
+      _ = hurry_through_round(tab)
+      tab.click("Pick door 3")
+      wait(3s)
+    }
+    moment => {
+      hurry_to_last_drumroll(tab)
+      if moment != "last drumroll" { wait(1600ms) }
+      if moment == "last replay" { tab.click("See the replay") }
+    }
+  }
+
+  expect asks_before_reload(tab)
+}
+
+test "the browser asks before the tab closes on a match" {
+  start_round(7).close()
+  expect open_tab("/").browser_messages() == ["Leave site?"]
+}
+
+test "a reload asks nothing in the lobby, even after walking out of a match" {
+  set_time_limit(5m)
+  tab = open_game()
+  expect not asks_before_reload(tab)
+  tab.set_frame_rate(10)
+  tab.click("Play against Monty")
+  if each(true, false) { hurry_to_last_drumroll(tab) }
+  tab.click("Back to the hosts")
+  tab.click("Leave")
+  expect not asks_before_reload(tab)
+}
+
+test "after the summary has been shown, a reload asks only if another match has begun" {
+  set_time_limit(5m)
+  tab = start_match(:monty)
+  _ = hurry_through_match(tab)
+  next = each(none, some("Replay round 2"), some("Replay round 5"), some("Play again"))
+  if next is some(label) { tab.click(label) }
+  expect asks_before_reload(tab) == (next == "Play again")
+}
+
+// For a page, staying is a `beforeunload` that nothing follows.
+test "a player who stays when the browser asks has the same match, and their switch, to go on with" {
+  tab = start_round(7)
+  wait(2s)
+  switch_to(tab, 5)
+  tab.click("Next round")
+  tab.click("Pick door 3")
+  wait_until(() => doors_with(tab, "open").size == 2)
+  (open, lit) = (doors_with(tab, "open"), doors_with(tab, "lit"))
+  tab.fire_event(css("html"), "beforeunload")
+  wait(30s)
+  tab.click("Resume")
+  expect text_of(tab, ".standing span") == "Round 2 of 5|Won $11,000"
+  expect doors_with(tab, "held") == [3]
+  expect doors_with(tab, "open") == open and doors_with(tab, "lit") == lit
+  tab.press("space")
+  expect tab.is_visible("You switch to door {lit[0]}…") and asks_before_reload(tab)
 }
