@@ -12,13 +12,6 @@ shrinks the prize.
 It's written in Stet, and needs Node 22.15 or later. Stet's pages are experimental, and this one has
 only been tried in Chromium.
 
-## Open questions for the owner
-
-The brief doesn't settle these. Each says what happens today.
-
-- **Should the Stranger's replays wait until the end?** Their odds use his secret habits, so they
-  give those away, and can call a press "Misread" when the player couldn't have known.
-
 ## How to play
 
 1. **Choose a host.** Each has three habits: when he pauses, which goats he opens, and where he
@@ -52,6 +45,9 @@ Where the brief was silent, these were decided:
 - A match isn't saved. From its start until its summary has been shown, the browser asks before a
   reload or before the tab closes, and the show pauses for a player who stays. **Some browsers won't
   ask,** above all on phones, and none can if it crashes or discards the tab. The match is then lost.
+- The Stranger's replays come after each round, with their odds and best press, since that's how you
+  learn him. But they give no verdict on a press, even from the summary, because the odds use habits
+  that you hadn't been told. A round that timed out still says "Out of time".
 
 ## The rules that it keeps
 
@@ -87,6 +83,7 @@ The rules are in site/src/rules, which has no vars or views.
 - The replay's odds have no hindsight. They start even, and each moment's come by Bayes' formula
   from the moment before, the next shot of the footage and the habits of that match's host.
 - Each line of the summary has its own round's doors, prize, winnings and last odds.
+- The verdict on a choice is withheld against the Stranger, and against nobody else.
 
 *The match*
 

@@ -1,5 +1,6 @@
 // The verdict on the player's press, with a graph of what pressing was worth at each moment.
 import ../rules/doors { Door, prize_after }
+import ../rules/hosts { Host }
 import ../rules/replay { Reading, Replay }
 import ../rules/round { Outcome }
 import ../rules/verdict { Verdict, judge }
@@ -36,11 +37,12 @@ fn remarks(verdict: Verdict, outcome: Outcome) -> (Text, Text) {
     :late => ("Well read, but late", "You could have had a better deal sooner.")
     :well_read if is_win => ("Well read", "You followed the clues, and in good time.")
     :well_read => ("Good call, bad luck", "You followed the clues, and in good time.")
+    :withheld => ("If you'd known his habits", "These odds use habits that you hadn't been told.")
   }
 }
 
-pub view Timing(replay: Replay, outcome: Outcome, at: Int, on.seek: Int) {
-  live remark = remarks(judge(replay, outcome.choice), outcome)
+pub view Timing(host: Host, replay: Replay, outcome: Outcome, at: Int, on.seek: Int) {
+  live remark = remarks(judge(host, replay, outcome.choice), outcome)
   live last = replay.final_reading()
   live better = replay.better_offer(outcome.choice)
 

@@ -1,5 +1,7 @@
-import test_tabs { css, wait }
-import ../helpers { doors_with, open_replay, start_match, start_round, text_of, wait_until }
+import test_tabs { BrowserTab, css, wait }
+import ../helpers {
+  doors_with, hurry_through_round, open_replay, start_match, start_round, text_of, wait_until,
+}
 import ../rules/habits { Habits }
 import ../rules/helpers as rules
 
@@ -61,4 +63,68 @@ test "a press isn't beaten by an earlier one at the same door and odds" with tes
   expect tab.texts(css(".offer"))
     == ["Your choice: door 4 at 8.0 s 44% odds on $11,000, worth $4,857"]
   expect tab.count(css("circle.best")) == 0
+}
+
+const no_verdict = "If you'd known his habits|These odds use habits that you hadn't been told."
+
+fn verdict_shown(tab: BrowserTab) -> Text { text_of(tab, ".timing hgroup *") }
+
+// The odds under the doors at the press, in whole percent.
+fn last_odds(tab: BrowserTab) -> List<Int> {
+  tab.click(css(".offer.yours"))
+  tab.texts(css(".odds li")).map(shown => shown.replace("%", "").to_int() else 0)
+}
+
+test "no press against the Stranger gets a verdict, at once or from the summary" with test_tabs {
+  set_time_limit(5m)
+  tab = start_match(:stranger)
+  _ = hurry_through_round(tab)
+
+  // Against anyone else, this press would be a misreading.
+  tab.click("Pick door 7")
+  wait(10s)
+  open_replay(tab)
+  poor_offers = text_of(tab, ".offer *")
+  expect verdict_shown(tab) == no_verdict and last_odds(tab).max() == 61
+  expect poor_offers.starts_with("Your choice: door 8 at 10.0 s|2% odds on $10,000, worth $")
+  expect poor_offers.contains("|Best press: ") and text_of(tab, ".winnings") == "$0"
+  tab.click("Next round")
+
+  // And this one, on the likeliest door, wins.
+  tab.click("Pick door 7")
+  wait(19s)
+  wait_until(() => doors_with(tab, "lit") == [9])
+  open_replay(tab)
+  (good_offers, odds) = (text_of(tab, ".offer *"), last_odds(tab))
+  expect verdict_shown(tab) == no_verdict and odds.max() == odds[9 - 1]
+  expect doors_with(tab, "winner") == doors_with(tab, "held")
+  expect good_offers == "Your choice: door 9 at 19.7 s|45% odds on $9,000, worth $4,017"
+  tab.click("Next round")
+  for _ in 0..2 { _ = hurry_through_round(tab) }
+
+  for number in 1..=5 {
+    tab.click("Replay round {number}")
+    expect verdict_shown(tab) == no_verdict
+    if number == 2 { expect text_of(tab, ".offer *") == poor_offers }
+    if number == 3 { expect text_of(tab, ".offer *") == good_offers }
+    tab.click("Final score")
+  }
+}
+
+test "a round that times out against the Stranger still says so" with test_tabs {
+  set_time_limit(5m)
+  tab = start_match(:stranger)
+  tab.click("Pick door 7")
+  while not tab.is_visible("See the replay") { wait(2s) }
+
+  tab.click("See the replay")
+  expect verdict_shown(tab) == "Out of time|You kept your first pick."
+}
+
+test "each of the other hosts still gives a verdict" with test_tabs {
+  tab = start_match(each(Host.all.filter(host => host != :stranger)))
+  tab.click("Pick door 7")
+  wait(1500ms)
+  open_replay(tab)
+  expect verdict_shown(tab).ends_with("|No door was a good bet when you chose.")
 }

@@ -1,8 +1,9 @@
 // How good a choice was on the evidence, whichever way the luck went.
 import ./doors { Door }
+import ./hosts { Host, known_habits }
 import ./replay { Replay }
 
-pub type Verdict = wrong_door(favorite: Door) | hunch | late | well_read
+pub type Verdict = wrong_door(favorite: Door) | hunch | late | well_read | withheld
 
 // Below these odds, even the likeliest door is little more than a guess.
 const least_good_odds = 0.35
@@ -10,7 +11,11 @@ const least_good_odds = 0.35
 // A choice that comes this close to the best one is as good as it.
 const close_enough = 0.8
 
-pub fn judge(replay: Replay, choice: Door) -> Verdict {
+pub fn judge(host: Host, replay: Replay, choice: Door) -> Verdict {
+  // Nobody is judged by habits that they hadn't been told, and every other choice is judged.
+  claim (result == :withheld) == (host == :stranger)
+
+  if known_habits(host) is none { return :withheld }
   last = replay.final_reading()
   favorite = last.odds.favorite()
   best = replay.best_offer()
