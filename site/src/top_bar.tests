@@ -207,3 +207,12 @@ test "a player who thinks better of leaving has the same match to go on with" {
   expect text_of(tab, ".standing span") == "Round 2 of 5|Won $11,000"
   expect doors_with(tab, "held") == [3] and doors_with(tab, "open") == open
 }
+
+test "on a phone, the last question doesn't run into the line below it" {
+  set_time_limit(5m)
+  tab = start_match(:monty)
+  hurry_to_last_drumroll(tab)
+  tab.click("Back to the hosts")
+  tab.resize(390, 800)
+  expect not tab.bounding_box(css("dialog h2")).overlaps(tab.bounding_box(css("dialog p")))
+}
