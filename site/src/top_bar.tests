@@ -1,7 +1,7 @@
 import test_tabs { BrowserTab, css, wait }
 import ./helpers {
   doors_with, hurry_through_match, hurry_through_round, hurry_to_last_drumroll, open_game,
-  start_match, start_round, switch_to, text_of, wait_until,
+  start_match, start_round, switch_to, text_of, wait_until, windows,
 }
 
 with test_tabs
@@ -215,4 +215,18 @@ test "on a phone, the last question doesn't run into the line below it" {
   tab.click("Back to the hosts")
   tab.resize(390, 800)
   expect not tab.bounding_box(css("dialog h2")).overlaps(tab.bounding_box(css("dialog p")))
+}
+
+test "in every dialog, in a window of any size, no words or buttons overlap" {
+  set_time_limit(5m)
+  (button, is_over) =
+    each(("How to play", false), ("Back to the hosts", false), ("Back to the hosts", true))
+  tab = start_match(:monty)
+  if is_over { hurry_to_last_drumroll(tab) }
+  tab.click(button)
+  for (width, height) in windows {
+    tab.resize(width, height)
+    parts = tab.bounding_boxes(css("dialog :is(h2, p, li, button, label)"))
+    for i, part in parts { expect not parts[..i].any(earlier => earlier.overlaps(part)) }
+  }
 }
