@@ -128,6 +128,7 @@ clock is negative, wherever the compiler hasn't proved it.
   player who stays has the same match to go on with.
 - That a double click or tap does only what its button says.
 - That every mark can be seen, and so can the whole YOURS tag and the point of a glance's arrow.
+  Nothing in a dialog overlaps.
 - The host's route, the verdicts, commentary, marks and graphs, the controls, the saved scores and
   the fit on a phone.
 

@@ -55,7 +55,8 @@ body {
   background: none;
 }
 
-h1, h2, h3, hgroup p { margin: 0; }
+/* A question's heading keeps the margin that Stet's look gives it, which the line below counts on. */
+h1, h2:where(:not([role="alertdialog"] *)), h3, hgroup p { margin: 0; }
 h1 { color: var(--gold); font-size: 1.6rem; font-style: italic; font-weight: 800; }
 h2 { font-size: 1.2rem; }
 
