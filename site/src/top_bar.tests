@@ -116,6 +116,17 @@ test "leaving during the last drumroll asks first, and the match still counts" {
   expect tab.texts(css(".best"))[0].starts_with("Best $")
 }
 
+test "the last drumroll can end behind the question, and staying then shows the result" {
+  set_time_limit(5m)
+  tab = start_match(:monty)
+  hurry_to_last_drumroll(tab)
+  tab.click("Back to the hosts")
+  wait(3s)
+  tab.click("Stay")
+  tab.click("Final score")
+  expect tab.is_visible("Play again")
+}
+
 test "until the fifth round ends, the question is still about losing the match" {
   set_time_limit(5m)
   tab = start_match(:monty)

@@ -1,4 +1,4 @@
-import ./helpers { stage_after }
+import ./helpers { stage_after, whole_round }
 
 const plain = Habits { pausing: :idle, opening: :whim, glancing: :steady }
 
@@ -37,6 +37,26 @@ test "each way of opening does what its words say" {
   expect percents(plain, lingering, :open)[..7] == [28, 28, 0, 28, 28, 28, 28]
   expect percents(closest, lingering, :open)[..7] == [80, 80, 0, 80, 80, 80, 80]
   expect percents(shy, lingering, :open)[..7] == [12, 12, 0, 12, 12, 60, 60]
+}
+
+test "over whole rounds, a host who prefers the closest goat opens about two in three" {
+  habits = Habits { ..plain, pausing: each(Pausing.all), opening: :closest }
+  var opened = 0, passed = 0
+  for seed in 0..144 {
+    prize = doors.all_doors[seed % 12]
+    footage = whole_round(habits, prize, doors.all_doors[seed / 12], seed).footage
+    var before = footage.opening_stage
+    for shot in footage.shots {
+      if shot.is_new_move and before.may_open() and before.host != prize {
+        if shot.stage.move == :open { opened += 1 }
+        if shot.stage.move == :walk { passed += 1 }
+      }
+
+      before = shot.stage
+    }
+  }
+
+  expect 62 <= opened * 100 / (opened + passed) <= 72
 }
 
 test "each way of glancing does what its words say" {
