@@ -37,7 +37,7 @@ Where the brief was silent, these were decided:
 - The replay ends at your press, since you saw nothing after it. It colors the prize's ribbon in
   hindsight, but that plays no part in the odds.
 - A habit's words promise no more than its chances. A host who prefers the closest goat opens "about
-  two goats in three", and one who keeps clear of the prize is only "less likely" to open one there.
+  two goats in three", and one who keeps clear of the prize is only "less likely" to open near it.
 - A door keeps only its last eight marks, but the replay's odds count them all. The help says so.
 - A match with pauses, or at the relaxed pace, still counts as a best.
 - "Back to the hosts" asks first until the summary has been shown, and never after that. Once the

@@ -152,7 +152,8 @@ view Aside(pose: Pose) {
     :ponder => <Bubble x={@side * 84} half_width={42} words="hmm…"/>
     :sweat => <Bubble x={@side * 116} half_width={66} words="HMMMM…"/>
     :look_left | :look_right => {
-      // Looking outward from an end door, there's room before the curtain for just the arrow's head.
+      // Looking outward from an end door, there's room before the curtain for just the arrow's
+      // head.
       has_room = 0.0 < pose.x + F64(pose.turn) * 2.0 * door_spacing < width
       <g class="gaze" transform="translate(0 -133) scale({pose.turn} 1)">
         if has_room { <path stroke-dasharray="1 11" d="M 40 0 H 90"/> }

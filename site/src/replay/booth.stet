@@ -39,7 +39,13 @@ pub view Booth(round: Round, outcome: Outcome) {
         name={game.show.contest.host.first_name}
         clue={@clues.last_where(clue => clue.at <= @head.at)}
       />
-      <Timing host={game.show.contest.host} replay={@replay} outcome={outcome} at={@head.at} on.seek={@head.seek(value)}/>
+      <Timing
+        host={game.show.contest.host}
+        replay={@replay}
+        outcome={outcome}
+        at={@head.at}
+        on.seek={@head.seek(value)}
+      />
       <button class="primary large" on.click={game.move_on()}>{game.move_on_label}</button>
     </aside>
   </div>
