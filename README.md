@@ -25,7 +25,7 @@ P pauses, M turns the sound off, and ? opens the help, which has a slower pace. 
 rounds, and earns a star at $10,000, $20,000 and $30,000. The browser keeps your settings and your
 best match against each host, but not a match in progress.
 
-Where the brief was silent, these were decided:
+Where the brief was silent, these were decided for a real match. A practice differs as told below.
 
 - A press ends the round, and locks in the prize at its present value. Your door then opens, and so
   does the prize's. The host has no part in that.
@@ -47,7 +47,28 @@ Where the brief was silent, these were decided:
   ask,** above all on phones, and none can if it crashes or discards the tab. The match is then lost.
 - The Stranger's replays come after each round, with their odds and best press, since that's how you
   learn him. But they give no verdict on a press, even from the summary, because the odds use habits
-  that you hadn't been told. A round that timed out still says "Out of time".
+  that you hadn't been told. A round that timed out still says "Out of time". His summary still says
+  what your choices were worth, and his replays when the spotlight never offered anything better.
+- When a clue makes a door climb or drop, it says why: how often he does that if the prize is behind
+  that door, and how often if it isn't. The second figure averages the other eleven doors, weighted
+  by their odds just before the clue. In a real match, the Stranger's replays give no reasons until
+  the summary has been shown, since they'd give him away.
+
+## Practice
+
+"Practice with Monty", or with any other host, deals a match under the usual rules with the odds
+showing. From your pick on, each door shows its odds, with the latest clue and its reason, and once
+the spotlight is on, a line says what the lit door is worth. Pause, and **Next clue**, or N, takes
+the show to the host's next clue and stays paused, until his last goat is out. To press, resume.
+
+- A match is practice or real from start to end, and a practice says "Practice" on every screen.
+- Its odds are the ones that the replay gives for the same moment, so they use only what you could
+  have seen. They stand still from the round's end. A real round shows none until it's over.
+- Stepping changes nothing: the host and the spotlight do just what they'd have done had you watched.
+- It earns no stars, and never changes your saved scores. Leaving, reloading or closing asks nothing.
+- The Stranger's habits are drawn as usual, but are listed from the start, and presses get verdicts.
+- "Practice again" and "Play for real" deal a new match with the same host, so the Stranger's habits
+  are drawn again.
 
 ## The rules that it keeps
 
