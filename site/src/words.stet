@@ -14,8 +14,14 @@ pub fn percent(share: F64) -> Text {
   "{(share * 100.0).to_fixed(0)}%"
 }
 
+// Unlike a door's odds, the chance of a host's move can be a certainty.
+pub fn chance(share: F64) -> Text {
+  if share == 1.0 { "100%" } else { percent(share) }
+}
+
 pub fn seconds(ms: Int) -> Text { "{ms / 1000}.{ms % 1000 / 100} s" }
 
 expect dollars(12_000) == "$12,000"
 expect [0.0, 0.004, 0.126, 0.996].map(share => percent(share)) == ["0%", "<1%", "13%", ">99%"]
+expect [0.004, 0.126, 0.9999, 1.0].map(share => chance(share)) == ["<1%", "13%", ">99%", "100%"]
 expect seconds(14_280) == "14.2 s"

@@ -38,6 +38,7 @@ pub view Booth(round: Round, outcome: Outcome) {
       <Commentary
         name={game.show.contest.host.first_name}
         clue={@clues.last_where(clue => clue.at <= @head.at)}
+        gives_reasons={game.show.gives_reasons()}
       />
       <Timing
         host={game.show.contest.host}

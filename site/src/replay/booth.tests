@@ -127,10 +127,18 @@ test "the clues can be stepped through, and each is put into words" {
   open_replay(tab)
   expect text_of(tab, ".commentary *") == "Monty comes on.|Every door starts at 1 in 12."
   tab.click("Next clue")
-  expect text_of(tab, ".commentary *") == "Monty leaves door 1 shut.|Door 1 drops from 8% to 3%."
+  expect tab.texts(css(".commentary *")) == [
+    "Monty leaves door 1 shut.",
+    "Door 1 drops from 8% to 3%.",
+    "He does that 26% of the time if the prize is behind door 1, and 81% if it isn't.",
+  ]
   for _ in 0..3 { tab.click("Next clue") }
 
-  expect text_of(tab, ".commentary *") == "Monty pauses at door 4.|Door 4 climbs from 8% to 31%."
+  expect tab.texts(css(".commentary *")) == [
+    "Monty pauses at door 4.",
+    "Door 4 climbs from 8% to 31%.",
+    "He does that 74% of the time if the prize is behind door 4, and 14% if it isn't.",
+  ]
   tab.click("Previous clue")
   tab.click("Previous clue")
   expect tab.is_visible("Monty opens door 2.") and text_of(tab, ".time") == "1.9 s"

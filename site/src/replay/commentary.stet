@@ -1,6 +1,6 @@
 // Puts the latest clue into words.
 import ../rules/clues { Clue }
-import ../words { percent }
+import ../words { chance, percent }
 
 fn deed(clue: Clue) -> Text {
   match clue.move {
@@ -20,11 +20,21 @@ fn effect(clue: Clue) -> Text {
   "Door {swing.door} {if swing.to > swing.from { "climbs" } else { "drops" }} from {from} to {to}."
 }
 
-pub view Commentary(name: Str, clue: Clue?) {
+// Only a door that's said to climb or drop has a reason.
+fn reason(clue: Clue) -> Text? {
+  swing = try clue.swing
+  if percent(swing.from) == percent(swing.to) { return none }
+  (there, elsewhere) = (chance(swing.reason.if_there), chance(swing.reason.if_elsewhere))
+  "He does that {there} of the time if the prize is behind door {swing.door}, "
+    + "and {elsewhere} if it isn't."
+}
+
+pub view Commentary(name: Str, clue: Clue?, gives_reasons: Bool) {
   <section class="panel commentary" aria-label="The latest clue">
     if clue is some(latest) {
       <strong>"{name} {deed(latest)}."</strong>
       <span class="muted">{effect(latest)}</span>
+      if gives_reasons and reason(latest) is some(why) { <span class="muted reason">{why}</span> }
     } else {
       <strong>"{name} comes on."</strong>
       <span class="muted">"Every door starts at 1 in 12."</span>

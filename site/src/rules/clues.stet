@@ -1,10 +1,14 @@
 // The moments in a replay when the host did something that could be read.
 import ./doors { Door, all_doors }
+import ./habits { Habits, certain }
 import ./replay { Reading, Replay }
 import ./stage { Move }
 
-// A door's odds just before a clue and just after it.
-pub data Swing { door: Door, from: F64, to: F64 }
+// How likely the host's move was, from 0 to 1, if the prize is behind some door and if it isn't.
+pub data Reason { if_there: F64, if_elsewhere: F64 }
+
+// A door's odds just before a clue and just after it, and why they moved.
+pub data Swing { door: Door, from: F64, to: F64, reason: Reason }
 
 // `door` is where the host was, and `swing` is for the closed door whose odds changed most.
 pub data Clue { at: Int, move: Move, door: Door, swing: Swing? }
@@ -12,16 +16,34 @@ pub data Clue { at: Int, move: Move, door: Door, swing: Swing? }
 // A change that's smaller than this is only the rounding of the arithmetic.
 const least_swing = 1e-12
 
-fn biggest_swing(before: Reading, after: Reading) -> Swing? {
-  var biggest: Swing? = none, size = 0.0
+fn chance_of(move: Move, habits: Habits, before: Reading, prize: Door) -> F64 {
+  F64(habits.chance(before.stage, prize, move)) / F64(certain)
+}
+
+fn reason_for(move: Move, habits: Habits, before: Reading, door: Door) -> Reason {
+  others = all_doors.filter(other => other != door)
+  joint = others.sum(other => before.odds.of(other) * chance_of(move, habits, before, other))
+  Reason {
+    if_there: chance_of(move, habits, before, door),
+    if_elsewhere: joint / others.sum(other => before.odds.of(other)),
+  }
+}
+
+fn biggest_swing(habits: Habits, before: Reading, after: Reading) -> Swing? {
+  var biggest: Door? = none, size = 0.0
   for door in all_doors {
-    (from, to) = (before.odds.of(door), after.odds.of(door))
-    if not after.stage.is_open(door) and (to - from).abs() > size + least_swing {
-      (biggest, size) = (some(Swing { door, from, to }), (to - from).abs())
+    change = (after.odds.of(door) - before.odds.of(door)).abs()
+    if not after.stage.is_open(door) and change > size + least_swing {
+      (biggest, size) = (some(door), change)
     }
   }
 
-  biggest
+  biggest.map(door => Swing {
+    door,
+    from: before.odds.of(door),
+    to: after.odds.of(door),
+    reason: reason_for(after.stage.move, habits, before, door),
+  })
 }
 
 pub fn clues_in(replay: Replay) -> List<Clue> {
@@ -32,7 +54,12 @@ pub fn clues_in(replay: Replay) -> List<Clue> {
 
     // He always walks on from an open door, so that's no clue.
     if not after.is_new_move or (move == :walk and before.stage.is_open(door)) { continue }
-    clues.push(Clue { at: after.at, move, door, swing: biggest_swing(before, after) })
+    clues.push(Clue {
+      at: after.at,
+      move,
+      door,
+      swing: biggest_swing(replay.habits, before, after),
+    })
   }
 
   clues

@@ -44,3 +44,21 @@ test "all through a round, a clue tells of the biggest change that came at its o
     }
   }
 }
+
+// This is Bayes' rule in its other form, so it holds a reason against the odds that it explains.
+test "all through a round, a reason's two figures account for the whole of its swing" (
+  habits: Habits,
+  prize: Door,
+  pick: Door,
+  seed: Int,
+) {
+  set_time_limit(120s)
+  for swing in clues_in(whole_round(habits, prize, pick, seed).replay())
+      .filter_map(it => it.swing) {
+    Reason { if_there, if_elsewhere } = swing.reason
+    expect 0.0 < if_there <= 1.0 and 0.0 < if_elsewhere <= 1.0
+    expect (if_there > if_elsewhere) == (swing.to > swing.from)
+    (there, elsewhere) = (swing.from * if_there, (1.0 - swing.from) * if_elsewhere)
+    expect (swing.to - there / (there + elsewhere)).abs() < 1e-9
+  }
+}

@@ -17,10 +17,16 @@ fn Reading.after(self, habits: Habits, shot: Shot) -> Reading {
   Reading { at: shot.at, is_new_move: shot.is_new_move, stage: shot.stage, odds }
 }
 
-pub type Replay { pub readonly readings: List<Reading>, pub readonly length: Int }
+pub type Replay {
+  pub readonly habits: Habits,
+  pub readonly readings: List<Reading>,
+  pub readonly length: Int,
+}
   claim @readings.size > 0
 
 pub fn Replay.new(habits: Habits, footage: Footage, length: Int) -> Replay {
+  claim result.habits == habits
+
   // There's no hindsight. The odds start even, and each reading comes from the one before it and
   // from one more shot.
   claim result.readings.size == footage.shots.size + 1 and result.length == length
@@ -44,7 +50,7 @@ pub fn Replay.new(habits: Habits, footage: Footage, length: Int) -> Replay {
   var readings: List<Reading> = [first]
   for i, shot in footage.shots { readings.push(readings[i].after(habits, shot)) }
 
-  Replay { readings, length }
+  Replay { habits, readings, length }
 }
 
 pub fn Replay.reading_at(self, ms: Int) -> Reading {

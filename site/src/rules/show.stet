@@ -92,6 +92,14 @@ pub fn Show.dossier(self) -> Habits? {
   if @phase == :summary { @contest.habits } else { known_habits(@contest.host) }
 }
 
+// Whether a clue may say why it moved the odds.
+pub fn Show.gives_reasons(self) -> Bool {
+  // Reasons would give the Stranger away, and they're kept back for nothing else.
+  claim result == (@contest.host != :stranger or @has_shown_summary)
+
+  known_habits(@contest.host) is not none or @has_shown_summary
+}
+
 // A win isn't counted until the door opens, or the total would give it away.
 pub fn Show.winnings(self) -> Int {
   spec told = @contest.rounds.size - if @phase == :drumroll { 1 } else { 0 }
