@@ -12,12 +12,12 @@ import ./rules/show { Show }
 import ./summary { Summary }
 import ./top_bar { TopBar }
 
-// Until its summary has been shown, a match is left only when the player has said so.
+// Until its summary has been shown, a real match is left only when the player has said so.
 claim before Show.walk_out(_) { dialog.confirm returned true }
 
 // Every match is dealt from a random number that has just been drawn.
-claim before Show.start(_, _, seed) { Random.below(Int.max_value()) returned seed }
-claim before Show.play_again(_, seed) { Random.below(Int.max_value()) returned seed }
+claim before Show.start(_, _, _, seed) { Random.below(Int.max_value()) returned seed }
+claim before Show.play_again(_, _, seed) { Random.below(Int.max_value()) returned seed }
 
 // On a phone, the button that leads to a screen is often far below the top of the stage.
 task show_the_stage {

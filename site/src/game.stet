@@ -1,6 +1,7 @@
 // The show that's on the page, with its clock and its dice.
 import router
 import ./frames { Ticker }
+import ./rules/contest { Mode }
 import ./rules/doors { Door, door_count }
 import ./rules/hosts { Host }
 import ./rules/show { Show }
@@ -18,13 +19,14 @@ pub live round_number = @show.round_number
 pub live round = @show.round()
 pub live dossier = @show.dossier()
 pub live winnings = @show.winnings()
+pub live is_practice = @show.is_practice()
 pub live is_under_way = @show.is_under_way()
 pub live is_running = @phase == :playing and not @is_paused
 pub live move_on_label = if @show.contest.is_over() { "Final score" } else { "Next round" }
 
-pub fn start(host: Host) { @show.start(host, Random.below(Int.max_value())) }
+pub fn start(host: Host, mode: Mode) { @show.start(host, mode, Random.below(Int.max_value())) }
 
-pub fn play_again() { @show.play_again(Random.below(Int.max_value())) }
+pub fn play_again(mode: Mode) { @show.play_again(mode, Random.below(Int.max_value())) }
 
 pub fn leave() { @show.leave() }
 
@@ -48,11 +50,9 @@ pub fn press() {
   record_if_over()
 }
 
-// A match is recorded before its last drumroll, so that leaving just then can't lose it.
+// A real match is recorded before its last drumroll, so that leaving just then can't lose it.
 fn record_if_over() {
-  if @show.contest.is_over() {
-    @is_new_best = saved.record(@show.contest.host, @show.contest.winnings())
-  }
+  if @show.score() is some(score) { @is_new_best = saved.record(@show.contest.host, score) }
 }
 
 pub fn show_replay(number: Int) { @show.replay(number) }
@@ -71,7 +71,7 @@ task play {
   record_if_over()
 }
 
-// A match isn't saved, so the browser asks before it reloads or closes the page.
+// A match isn't saved, so the browser asks before it reloads or closes the page on a real one.
 task guard_the_match {
   run while @is_under_way
 

@@ -35,6 +35,13 @@ pub fn start_match(host: Host) -> BrowserTab {
   tab
 }
 
+pub fn start_practice(host: Host) -> BrowserTab {
+  tab = open_game()
+  tab.click(host.full_name)
+  tab.click("Practice with {host.first_name}")
+  tab
+}
+
 pub fn start_round(pick: Int) -> BrowserTab {
   tab = open_game()
   tab.click("Play against Monty")

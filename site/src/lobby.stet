@@ -3,6 +3,7 @@ import ./art/figure { Portrait }
 import ./dossier { Dossier }
 import ./game
 import ./rehearsal { Rehearsal }
+import ./rules/contest { Mode }
 import ./rules/hosts { Host, known_habits }
 import ./saved
 import ./sound
@@ -11,9 +12,9 @@ import ./words { dollars }
 
 var chosen = Host.monty
 
-fn start() {
+fn start(mode: Mode) {
   sound.wake()
-  game.start(@chosen)
+  game.start(@chosen, mode)
 }
 
 pub view Lobby() {
@@ -31,7 +32,14 @@ pub view Lobby() {
     <section class="panel">
       <hgroup><h2>{@chosen.full_name}</h2><p>{@chosen.patter}</p></hgroup>
       <Dossier habits={known_habits(@chosen)}/>
-      <button class="primary large" on.click={start()}>"Play against {@chosen.first_name}"</button>
+      <div class="ways-to-play">
+        <button class="primary large" on.click={start(:real)}>
+          "Play against {@chosen.first_name}"
+        </button>
+        <button class="large" on.click={start(:practice)}>
+          "Practice with {@chosen.first_name}"
+        </button>
+      </div>
     </section>
   </div>
 }

@@ -11,22 +11,32 @@ import ./words { dollars, percent, rough_dollars }
 pub view Summary(contest: Contest) {
   live lines = lines_of(contest)
   live host = contest.host
+  live is_real = contest.mode == :real
 
   <div class="summary">
     <section class="panel total">
       <span class="frame"><Portrait host={@host}/></span>
-      <h2>"You took " <strong>{dollars(contest.winnings())}</strong> " from {@host.first_name}"</h2>
-      <Stars winnings={contest.winnings()}/>
+      <h2>
+        if @is_real { "You took " } else { "You'd have taken " }
+        <strong>{dollars(contest.winnings())}</strong> " from {@host.first_name}"
+      </h2>
+      if @is_real { <Stars winnings={contest.winnings()}/> }
       <p class="remarks">
-        if game.is_new_best { <strong>"That's your best against him. "</strong> }
+        if @is_real and game.is_new_best { <strong>"That's your best against him. "</strong> }
         "On the evidence, your choices were worth "
         "{rough_dollars(@lines.sum(line => line.odds * F64(line.stake)))}, and the difference was luck."
-        if star_winnings.first_where(needed => needed > contest.winnings()) is some(needed) {
+        if @is_real
+            and star_winnings.first_where(needed => needed > contest.winnings()) is some(needed) {
           " The next star is at {dollars(needed)}."
         }
       </p>
       <div class="row">
-        <button class="primary large" autofocus on.click={game.play_again()}>"Play again"</button>
+        <button class="primary large" autofocus on.click={game.play_again(contest.mode)}>
+          if @is_real { "Play again" } else { "Practice again" }
+        </button>
+        if not @is_real {
+          <button class="large" on.click={game.play_again(:real)}>"Play for real"</button>
+        }
         <button class="large" on.click={game.leave()}>"Choose another host"</button>
       </div>
     </section>

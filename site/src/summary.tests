@@ -134,3 +134,23 @@ test "the Stranger's habits are kept back until the end, and Play again starts a
   tab.click("Play again")
   expect text_of(tab, ".standing span") == "Round 1 of 5|Won $0"
 }
+
+test "a practice's summary has no stars and no word of a best, even just after a real best" {
+  set_time_limit(5m)
+  tab = open_game()
+  tab.store(:local, "records", `{"best": {"monty": 500}}`)
+  tab.click("Play against Monty")
+  _ = play_match(tab)
+  expect tab.count(css(".stars")) == 1
+  expect tab.has_text(css(".remarks"), "best") and tab.has_text(css(".remarks"), "star")
+
+  tab.click("Choose another host")
+  tab.click("Practice with Monty")
+  won = total(play_match(tab))
+  expect text_of(tab, ".total h2") == "You'd have taken {won} from Monty"
+  expect tab.count(css(".stars")) == 0
+  expect not tab.has_text(css(".remarks"), "best") and not tab.has_text(css(".remarks"), "star")
+  expect text_of(tab, ".total button") == "Practice again|Play for real|Choose another host"
+  tab.click("Choose another host")
+  expect tab.is_visible("Practice with Monty")
+}

@@ -9,6 +9,7 @@ h1 { margin-inline-end: auto; }
   font-size: 1.05rem;
 }
 .tools { display: flex; justify-content: end; min-width: 8rem; }
+.practice-tag { padding-inline: 0.6rem; border-radius: 1rem; background: var(--mint); color: #06302a; }
 .winnings { color: var(--gold); }
 
 @media (max-width: 640px) {

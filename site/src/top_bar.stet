@@ -24,12 +24,17 @@ action ask_to_leave() {
 }
 
 pub view TopBar() {
+  live is_in_match = game.phase is not (:lobby | :summary)
+
   <header id="top">
     <h1>"The Host Hesitates"</h1>
-    if game.phase is not (:lobby | :summary) {
+    if @is_in_match or game.is_practice {
       <p class="standing">
-        <span class="round-number">"Round {game.round_number} of {round_count}"</span>
-        <span>"Won " <strong class="winnings">{dollars(game.winnings)}</strong></span>
+        if game.is_practice { <strong class="practice-tag">"Practice"</strong> }
+        if @is_in_match {
+          <span class="round-number">"Round {game.round_number} of {round_count}"</span>
+          <span>"Won " <strong class="winnings">{dollars(game.winnings)}</strong></span>
+        }
       </p>
     }
     <div class="tools">

@@ -12,8 +12,12 @@ pub const star_winnings = [10_000, 20_000, 30_000]
 
 pub fn stars_for(winnings: Int) -> Int { star_winnings.count(needed => winnings >= needed) }
 
+// A practice is played by the same rules as a real match, but it counts for nothing.
+pub type Mode = real | practice
+
 pub type Contest {
   pub readonly host: Host,
+  pub readonly mode: Mode,
   pub readonly habits: Habits,
   // Every prize is in place, and every round's dice are seeded, before the player picks a door.
   prize_doors: List<Door>,
@@ -25,6 +29,8 @@ pub type Contest {
   claim if hosts.known_habits(@host) is some(known) { @habits == known }
   claim every round in @rounds { round.habits == @habits }
   claim every method { @habits == old @habits and @host == old @host }
+  // A match is practice or real from start to end.
+  claim every method { @mode == old @mode }
   // Each round has the prize and the dice that it was dealt when the match began.
   claim every i, round in @rounds { round.hides_prize_at(@prize_doors[i]) }
   claim every i, round in @rounds { round.has_seed(@seeds[i]) }
@@ -36,6 +42,7 @@ pub type Contest {
 // Whether this is the same match as `earlier`, and has only gone on from there.
 pub spec fn Contest.continues(self, earlier: Contest) -> Bool {
   @host == earlier.host
+    and @mode == earlier.mode
     and @habits == earlier.habits
     and @prize_doors == earlier.prize_doors
     and @seeds == earlier.seeds
@@ -46,15 +53,15 @@ pub spec fn Contest.continues(self, earlier: Contest) -> Bool {
     }
 }
 
-pub fn Contest.new(host: Host, seed: Int) -> Contest {
-  claim result.host == host and result.rounds.is_empty()
+pub fn Contest.new(host: Host, seed: Int, mode: Mode = :real) -> Contest {
+  claim result.host == host and result.mode == mode and result.rounds.is_empty()
   claim if hosts.known_habits(host) is some(known) { result.habits == known }
 
   var dice = random.new(seed)
   habits = host.habits_for_match(edit dice)
   prize_doors: List<Door> = List.filled_by(round_count, _ => 1 + dice.below(door_count))
   seeds = List.filled_by(round_count, _ => dice.below(Int.max_value()))
-  Contest { host, habits, prize_doors, seeds }
+  Contest { host, mode, habits, prize_doors, seeds }
 }
 
 pub fn Contest.is_between_rounds(self) -> Bool { @rounds.last()?.is_over() else true }

@@ -28,6 +28,12 @@ test "a second pick doesn't start another round" {
   expect contest.rounds.map(round => round.stage.pick) == [4]
 }
 
+test "a practice is dealt just as a real match is" (host: Host, seed: Int) {
+  (real, practice) = (Contest(host, seed), Contest(host, seed, mode: :practice))
+  expect practice.habits == real.habits
+  expect practice.prize_doors == real.prize_doors and practice.seeds == real.seeds
+}
+
 test "every door is as likely as the next to hide a prize" {
   var placed = List<Door>()
   for seed in 0..2400 { placed.extend(Contest(:lou, seed).prize_doors) }

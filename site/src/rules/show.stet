@@ -1,5 +1,5 @@
 // The match that's being played, and which part of it is on the screen.
-import ./contest { Contest, round_count }
+import ./contest { Contest, Mode, round_count }
 import ./doors { Door }
 import ./habits { Habits }
 import ./hosts { Host, known_habits }
@@ -45,7 +45,7 @@ pub type Show {
   claim every method except [start, play_again] {
     @has_shown_summary == (old @has_shown_summary or @phase == :summary)
   }
-  // Nothing but walking out can take a match from a player who hasn't seen its summary.
+  // Nothing but walking out can take a real match from a player who hasn't seen its summary.
   claim every method except [walk_out] {
     if old @is_under_way() {
       @contest.continues(old @contest) and (@is_under_way() or @phase == :summary)
@@ -64,13 +64,16 @@ spec fn Show.is_at_start_of(self, contest: Contest) -> Bool {
 
 pub fn Show.new() -> Show { Show { phase: :lobby, contest: Contest(:monty, 0) } }
 
-// Whether there's a match whose summary the player hasn't seen, and so something to lose.
-pub fn Show.is_under_way(self) -> Bool {
-  claim if @phase is :picking | :playing | :drumroll | :result { result }
-  claim if @phase is :lobby | :summary { not result }
-  claim if @phase == :replay { result == not @has_shown_summary }
+pub fn Show.is_practice(self) -> Bool { @phase != :lobby and @contest.mode == :practice }
 
-  @phase != :lobby and not @has_shown_summary
+// Whether there's a real match whose summary the player hasn't seen, and so something to lose.
+pub fn Show.is_under_way(self) -> Bool {
+  spec is_real = @contest.mode == :real
+  claim if @phase is :picking | :playing | :drumroll | :result { result == is_real }
+  claim if @phase is :lobby | :summary { not result }
+  claim if @phase == :replay { result == (is_real and not @has_shown_summary) }
+
+  @phase != :lobby and not @has_shown_summary and not @is_practice()
 }
 
 // This is none until the player has picked a door.
@@ -108,32 +111,40 @@ pub fn Show.winnings(self) -> Int {
   @contest.winnings() - if @phase == :drumroll { @round()?.winnings() else 0 } else { 0 }
 }
 
-pub fn Show.start(edit self, host: Host, seed: Int) {
+// The total to be saved, once there is one.
+pub fn Show.score(self) -> Int? {
+  claim (result is not none) == (@contest.mode == :real and @contest.is_over())
+  claim result is none or result == @contest.rounds.sum(round => round.winnings())
+
+  if @contest.mode == :real and @contest.is_over() { @contest.winnings() } else { none }
+}
+
+pub fn Show.start(edit self, host: Host, mode: Mode, seed: Int) {
   claim if old @phase == :lobby {
-    @is_at_start_of(Contest(host, seed))
+    @is_at_start_of(Contest(host, seed, mode: mode))
   } else {
     identical(self, old self)
   }
 
   if @phase == :lobby {
-    self = Show { phase: :picking, contest: Contest(host, seed) }
+    self = Show { phase: :picking, contest: Contest(host, seed, mode: mode) }
   }
 }
 
-pub fn Show.play_again(edit self, seed: Int) {
+pub fn Show.play_again(edit self, mode: Mode, seed: Int) {
   claim @contest.host == old @contest.host
   claim if old @phase == :summary {
-    @is_at_start_of(Contest(@contest.host, seed))
+    @is_at_start_of(Contest(@contest.host, seed, mode: mode))
   } else {
     identical(self, old self)
   }
 
   if @phase == :summary {
-    self = Show { phase: :picking, contest: Contest(@contest.host, seed) }
+    self = Show { phase: :picking, contest: Contest(@contest.host, seed, mode: mode) }
   }
 }
 
-// Goes back to the lobby, unless that would lose a match or skip its summary.
+// Goes back to the lobby, unless that would lose a real match or skip its summary.
 pub fn Show.leave(edit self) {
   claim if old @is_under_way() { identical(self, old self) } else { @phase == :lobby }
 
