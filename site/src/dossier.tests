@@ -1,6 +1,6 @@
 // These hold the habits that the page lists against the odds that it shows.
 import test_tabs { BrowserTab, css, wait }
-import ./helpers { open_game, start_match, text_of }
+import ./helpers { hurry_through_match, open_game, start_match, start_practice, text_of }
 import ./rules/doors { all_doors }
 import ./rules/habits { Glancing, Opening, Pausing }
 import ./rules/hosts { Host }
@@ -136,4 +136,39 @@ test "each time, the Stranger is masked again, and is unmasked as what he was in
   }
 
   expect unmasked.size > 1
+}
+
+test "in practice, the Stranger's habits are listed from the start, and the odds follow from them" {
+  set_time_limit(5m)
+  tab = start_practice(:stranger)
+  habits = listed_habits(tab)
+  for number in 1..=5 {
+    tab.click("Pick door {2 * number}")
+    wait(6s)
+    expect listed_habits(tab) == habits
+    tab.press("space")
+    wait(1600ms)
+    tab.click(if number < 5 { "Next round" } else { "Final score" })
+  }
+
+  expect listed_habits(tab) == habits and text_of(tab, ".habits h2") == "His habits"
+  check_odds(tab, :stranger)
+}
+
+test "Play for real masks the Stranger again, and draws his habits afresh" {
+  set_time_limit(5m)
+  tab = start_practice(:stranger)
+  var repeats = 0
+  for _ in 0..4 {
+    practiced = listed_habits(tab)
+    _ = hurry_through_match(tab)
+    tab.click("Play for real")
+    play_match(tab, :stranger, long_round: none)
+    if listed_habits(tab) == practiced { repeats += 1 }
+    tab.click("Choose another host")
+    expect listed(tab) == mask
+    tab.click("Practice with The Stranger")
+  }
+
+  expect repeats <= 1
 }

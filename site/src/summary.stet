@@ -43,7 +43,7 @@ pub view Summary(contest: Contest) {
     <section class="panel rounds"><Rounds lines={@lines}/></section>
     <section class="panel habits">
       <h2>
-        if @host == :stranger { "The Stranger, unmasked" } else { "His habits" }
+        if contest.has_secret_habits() { "The Stranger, unmasked" } else { "His habits" }
       </h2>
       <Dossier habits={game.dossier}/>
     </section>

@@ -41,7 +41,7 @@ pub view Booth(round: Round, outcome: Outcome) {
         gives_reasons={game.show.gives_reasons()}
       />
       <Timing
-        host={game.show.contest.host}
+        contest={game.show.contest}
         replay={@replay}
         outcome={outcome}
         at={@head.at}

@@ -1,6 +1,6 @@
 // The verdict on the player's press, with a graph of what pressing was worth at each moment.
+import ../rules/contest { Contest }
 import ../rules/doors { Door, prize_after }
-import ../rules/hosts { Host }
 import ../rules/replay { Reading, Replay }
 import ../rules/round { Outcome }
 import ../rules/verdict { Verdict, judge }
@@ -41,8 +41,8 @@ fn remarks(verdict: Verdict, outcome: Outcome) -> (Text, Text) {
   }
 }
 
-pub view Timing(host: Host, replay: Replay, outcome: Outcome, at: Int, on.seek: Int) {
-  live remark = remarks(judge(host, replay, outcome.choice), outcome)
+pub view Timing(contest: Contest, replay: Replay, outcome: Outcome, at: Int, on.seek: Int) {
+  live remark = remarks(judge(contest, replay, outcome.choice), outcome)
   live last = replay.final_reading()
   live better = replay.better_offer(outcome.choice)
 

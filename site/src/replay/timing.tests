@@ -1,9 +1,11 @@
 import test_tabs { BrowserTab, css, wait }
 import ../helpers {
-  doors_with, hurry_through_round, open_replay, start_match, start_round, text_of, wait_until,
+  doors_with, hurry_through_round, open_replay, start_match, start_practice, start_round, text_of,
+  wait_until,
 }
 import ../rules/habits { Habits }
 import ../rules/helpers as rules
+import ../rules/hosts { Host }
 
 test "the graph's lines step at each clue" {
   // He opens door 1 halfway through, which leaves eleven equal doors and a prize of $11,000.
@@ -127,4 +129,18 @@ test "each of the other hosts still gives a verdict" with test_tabs {
   wait(1500ms)
   open_replay(tab)
   expect verdict_shown(tab).ends_with("|No door was a good bet when you chose.")
+}
+
+test "in practice, a press against the Stranger gets its verdict and its reasons" with test_tabs {
+  set_time_limit(5m)
+  tab = start_practice(:stranger)
+  _ = hurry_through_round(tab)
+  tab.click("Pick door 7")
+  wait(10s)
+  open_replay(tab)
+  odds = last_odds(tab)
+  expect odds[8 - 1] == 2 and odds.max() == 61 and doors_with(tab, "held") == [8]
+  expect text_of(tab, ".timing h2") == "Misread" and doors_with(tab, "winner") != [8]
+  tab.type("Time", "1400")
+  expect text_of(tab, ".reason").starts_with("He does that ")
 }

@@ -64,6 +64,13 @@ pub fn Contest.new(host: Host, seed: Int, mode: Mode = :real) -> Contest {
   Contest { host, mode, habits, prize_doors, seeds }
 }
 
+// Whether the player has to play without being told the host's habits.
+pub fn Contest.has_secret_habits(self) -> Bool {
+  claim result == (@host == :stranger and @mode == :real)
+
+  hosts.known_habits(@host) is none and @mode == :real
+}
+
 pub fn Contest.is_between_rounds(self) -> Bool { @rounds.last()?.is_over() else true }
 
 pub fn Contest.is_over(self) -> Bool {

@@ -130,6 +130,16 @@ test "the Stranger's habits change from match to match" {
   expect seen.size == 3 * 3 * 3
 }
 
+test "the Stranger has a practice's habits in the real match after it about one time in 27" {
+  var dice = random.new(1), repeats = 0
+  for _ in 0..5400 {
+    practice = Contest(:stranger, dice.below(Int.max_value()), mode: :practice)
+    if Contest(:stranger, dice.below(Int.max_value())).habits == practice.habits { repeats += 1 }
+  }
+
+  expect is_fair(repeats, 5400, 1.0 / 27.0)
+}
+
 expect [0, 9999, 10_000, 29_999, 30_000, 60_000].map(it => stars_for(it)) == [0, 0, 1, 2, 3, 3]
 
 // What a player would win on average, if they pressed at the first reading that they liked.

@@ -2,7 +2,7 @@
 import ./contest { Contest, Mode, round_count }
 import ./doors { Door }
 import ./habits { Habits }
-import ./hosts { Host, known_habits }
+import ./hosts { Host }
 import ./round { Round }
 
 pub type Phase = lobby | picking | playing | drumroll | result | replay | summary
@@ -90,17 +90,17 @@ pub fn Show.round(self) -> read Round? {
 // The habits that the player is told of.
 pub fn Show.dossier(self) -> Habits? {
   claim result is none or result == @contest.habits
-  claim (result is none) == (@contest.host == :stranger and @phase != :summary)
+  claim (result is none) == (@contest.host == :stranger and @contest.mode == :real and @phase != :summary)
 
-  if @phase == :summary { @contest.habits } else { known_habits(@contest.host) }
+  if @phase == :summary or not @contest.has_secret_habits() { @contest.habits } else { none }
 }
 
 // Whether a clue may say why it moved the odds.
 pub fn Show.gives_reasons(self) -> Bool {
   // Reasons would give the Stranger away, and they're kept back for nothing else.
-  claim result == (@contest.host != :stranger or @has_shown_summary)
+  claim result == (@contest.host != :stranger or @contest.mode == :practice or @has_shown_summary)
 
-  known_habits(@contest.host) is not none or @has_shown_summary
+  not @contest.has_secret_habits() or @has_shown_summary
 }
 
 // A win isn't counted until the door opens, or the total would give it away.

@@ -1,6 +1,6 @@
 // How good a choice was on the evidence, whichever way the luck went.
+import ./contest { Contest }
 import ./doors { Door }
-import ./hosts { Host, known_habits }
 import ./replay { Replay }
 
 pub type Verdict = wrong_door(favorite: Door) | hunch | late | well_read | withheld
@@ -11,11 +11,11 @@ const least_good_odds = 0.35
 // A choice that comes this close to the best one is as good as it.
 const close_enough = 0.8
 
-pub fn judge(host: Host, replay: Replay, choice: Door) -> Verdict {
+pub fn judge(contest: Contest, replay: Replay, choice: Door) -> Verdict {
   // Nobody is judged by habits that they hadn't been told, and every other choice is judged.
-  claim (result == :withheld) == (host == :stranger)
+  claim (result == :withheld) == (contest.host == :stranger and contest.mode == :real)
 
-  if known_habits(host) is none { return :withheld }
+  if contest.has_secret_habits() { return :withheld }
   last = replay.final_reading()
   favorite = last.odds.favorite()
   best = replay.best_offer()

@@ -5,7 +5,7 @@ const nervous = Habits { pausing: :slows, opening: :whim, glancing: :steady }
 
 // The spotlight rests on door 1 throughout.
 fn verdict_on(script: Str, choice: Door) -> Verdict {
-  judge(:monty, Replay(nervous, footage_of(12, script), 60_000), choice)
+  judge(Contest(:monty, 0), Replay(nervous, footage_of(12, script), 60_000), choice)
 }
 
 expect verdict_on("w", 1) == :hunch
