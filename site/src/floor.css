@@ -1,6 +1,15 @@
 .console { display: grid; grid-template-columns: 1fr 1.15fr 1fr; gap: 0.8rem; min-height: 10.5rem; }
 .habits { display: grid; align-content: center; }
 
+.coaching {
+  display: grid;
+  grid-column: 1 / -1;
+  grid-template-columns: 1fr auto;
+  align-items: center;
+  padding-block: 0.3rem;
+}
+.price { margin: 0; color: var(--gold); font-size: 1.15rem; font-weight: 700; }
+
 .boards { position: relative; }
 .prompt {
   position: absolute;

@@ -5,21 +5,27 @@ import ./controls { Controls }
 import ./dossier { Dossier }
 import ./game
 import ./notes { Notes }
+import ./replay/commentary { Commentary }
+import ./replay/evidence { OddsRow }
 import ./rules/doors { Reveals, all_doors, last_reveal, prize_after }
-import ./words { dollars }
+import ./rules/hints { Hints }
+import ./words { dollars, rough_dollars }
 
 pub view Floor() {
   live host = game.show.contest.host
   live round = game.round
+  live hints = game.show.hints()
 
   <div class="proscenium">
     <div class="boards">
       <Theater host={@host} scene={@round.map(round => scene_of(round, game.phase)) else Scene {}}/>
       if game.phase == :picking { <DoorButtons/> }
     </div>
+    if @hints is some(hints) { <OddsRow reading={hints.reading} outcome={none}/> }
     <Notes footage={@round?.footage}/>
   </div>
-  <div class="console">
+  <div class="console" class.coached={@hints is not none}>
+    if @hints is some(hints) { <Coaching name={@host.first_name} hints={hints}/> }
     <section class="panel habits" aria-label="{@host.first_name}'s habits">
       <Dossier habits={game.dossier}/>
     </section>
@@ -33,6 +39,15 @@ view DoorButtons() {
   <div class="door-columns door-buttons">
     for door in all_doors {
       <button class="plain" aria-label="Pick door {door}" on.click={game.pick(door)}></button>
+    }
+  </div>
+}
+
+view Coaching(name: Str, hints: Hints) {
+  <div class="panel coaching">
+    <Commentary name={name} clue={hints.clue} gives_reasons={game.show.gives_reasons()}/>
+    if hints.price is some(price) {
+      <p class="price">"Door {price.door} is worth {rough_dollars(price.worth)} now."</p>
     }
   </div>
 }

@@ -35,11 +35,13 @@ pub view Booth(round: Round, outcome: Outcome) {
       <Transport length={@replay.length} clues={@clues} head={@head}/>
     </section>
     <aside>
-      <Commentary
-        name={game.show.contest.host.first_name}
-        clue={@clues.last_where(clue => clue.at <= @head.at)}
-        gives_reasons={game.show.gives_reasons()}
-      />
+      <div class="panel clue">
+        <Commentary
+          name={game.show.contest.host.first_name}
+          clue={@clues.last_where(clue => clue.at <= @head.at)}
+          gives_reasons={game.show.gives_reasons()}
+        />
+      </div>
       <Timing
         contest={game.show.contest}
         replay={@replay}

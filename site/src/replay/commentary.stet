@@ -30,7 +30,7 @@ fn reason(clue: Clue) -> Text? {
 }
 
 pub view Commentary(name: Str, clue: Clue?, gives_reasons: Bool) {
-  <section class="panel commentary" aria-label="The latest clue">
+  <section class="commentary" aria-label="The latest clue">
     if clue is some(latest) {
       <strong>"{name} {deed(latest)}."</strong>
       <span class="muted">{effect(latest)}</span>

@@ -7,10 +7,11 @@ import ../rules/round { Outcome }
 import ../words { percent }
 import ./shapes { height, ribbon, tick_seconds, time_y, trail }
 
-pub view OddsRow(reading: Reading, outcome: Outcome) {
+// An outcome picks out the player's door and the prize's, which is for a replay alone.
+pub view OddsRow(reading: Reading, outcome: Outcome?) {
   <ol class="door-columns odds" aria-label="Each door's odds at this moment">
     for door in all_doors {
-      <li class.chosen={door == outcome.choice} class.prized={door == outcome.prize_door}>
+      <li class.chosen={outcome?.choice == door} class.prized={outcome?.prize_door == door}>
         if reading.stage.is_open(door) {
           <span class="gone">"goat"</span>
         } else {

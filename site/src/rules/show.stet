@@ -2,6 +2,7 @@
 import ./contest { Contest, Mode, round_count }
 import ./doors { Door }
 import ./habits { Habits }
+import ./hints { Hints }
 import ./hosts { Host }
 import ./round { Round }
 
@@ -93,6 +94,17 @@ pub fn Show.dossier(self) -> Habits? {
   claim (result is none) == (@contest.host == :stranger and @contest.mode == :real and @phase != :summary)
 
   if @phase == :summary or not @contest.has_secret_habits() { @contest.habits } else { none }
+}
+
+// The odds that go with the round on the stage.
+pub fn Show.hints(self) -> Hints? {
+  // A practice has them from the pick on, and a real match never does.
+  claim (result is not none)
+    == (@contest.mode == :practice and @phase is :playing | :drumroll | :result)
+  claim if result is some(hints) { identical(hints, Hints(@contest.rounds[@round_number - 1])) }
+
+  if not @is_practice() or @phase is not (:playing | :drumroll | :result) { return none }
+  Hints(try @round())
 }
 
 // Whether a clue may say why it moved the odds.
