@@ -16,9 +16,9 @@ limits site
   only site/src/game may use site/src/rules/show.Show.new
   only site/src/rules/show, site/src/rehearsal may use site/src/rules/contest.Contest.new
   // A round tells where its prize is once it's over, so no screen may play a copy to its end.
-  only site/src/rules/contest may use site/src/rules/round.Round.press, site/src/rules/round.Round.advance
-  only site/src/rules/show may use site/src/rules/contest.Contest.press
+  only site/src/rules/contest may use site/src/rules/round.Round.press, site/src/rules/round.Round.advance, site/src/rules/round.Round.advance_to_clue
+  only site/src/rules/show may use site/src/rules/contest.Contest.press, site/src/rules/contest.Contest.advance_to_clue
   only site/src/rules/show, site/src/rehearsal may use site/src/rules/contest.Contest.advance
-  only site/src/game may use site/src/rules/show.Show.press, site/src/rules/show.Show.advance
+  only site/src/game may use site/src/rules/show.Show.press, site/src/rules/show.Show.advance, site/src/rules/show.Show.step
 
 ui site/

@@ -26,7 +26,14 @@ view Pick() {
 
 view Paused() {
   <h2>"Paused"</h2>
-  <button class="primary large" autofocus on.click={game.toggle_pause()}>"Resume"</button>
+  <div class="row">
+    <button class="primary large" autofocus on.click={game.toggle_pause()}>"Resume"</button>
+    if game.is_practice {
+      <button class="large" disabled={not game.show.can_step()} on.click={game.step()}>
+        "Next clue"
+      </button>
+    }
+  </div>
 }
 
 view Buzzer(round: Round) {

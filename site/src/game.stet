@@ -44,6 +44,10 @@ pub fn pause() { @is_paused = true }
 
 pub fn toggle_pause() { @is_paused = not @is_paused }
 
+pub fn step() {
+  if @is_paused { @show.step() }
+}
+
 pub fn press() {
   if not @is_running { return }
   @show.press()

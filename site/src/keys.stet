@@ -4,7 +4,7 @@ import ./game
 import ./help
 import ./sound
 
-pub type Shortcut = press | pause | sound | help
+pub type Shortcut = press | pause | step | sound | help
 
 var listener = shortcuts.Listener()
 
@@ -12,6 +12,7 @@ pub fn all_commands() -> List<Command<Shortcut>> {
   [
     Command { id: Shortcut.press, label: "Switch to the lit door", keys: "space" },
     Command { id: Shortcut.pause, label: "Pause or resume", keys: "p" },
+    Command { id: Shortcut.step, label: "Next clue, in a paused practice", keys: "n" },
     Command { id: Shortcut.sound, label: "Sound on or off", keys: "m" },
     Command { id: Shortcut.help, label: "How to play", keys: "?" },
   ]
@@ -29,6 +30,7 @@ pub fn hear(event: KeyEvent) {
   match shortcut {
     :press => game.press()
     :pause => game.toggle_pause()
+    :step => game.step()
     :sound => sound.toggle()
     :help => help.open()
   }

@@ -51,9 +51,7 @@ pub fn clues_in(replay: Replay) -> List<Clue> {
   for i in 1..replay.readings.size {
     (before, after) = (replay.readings[i - 1], replay.readings[i])
     (door, move) = (before.stage.host, after.stage.move)
-
-    // He always walks on from an open door, so that's no clue.
-    if not after.is_new_move or (move == :walk and before.stage.is_open(door)) { continue }
+    if not after.is_new_move or not before.stage.is_clue(move) { continue }
     clues.push(Clue {
       at: after.at,
       move,

@@ -111,6 +111,12 @@ pub fn Contest.advance(edit self, ms: Int) {
   if not @rounds.is_empty() { @rounds[@rounds.size - 1].advance(ms) }
 }
 
+pub fn Contest.advance_to_clue(edit self) {
+  claim @rounds.size == old @rounds.size
+
+  if not @rounds.is_empty() { @rounds[@rounds.size - 1].advance_to_clue() }
+}
+
 pub fn Contest.press(edit self) {
   claim @rounds.size == old @rounds.size
   claim if old @rounds.last() is some(before) and before.can_press() {

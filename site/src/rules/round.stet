@@ -191,6 +191,17 @@ pub fn Round.advance(edit self, ms: Int) {
   }
 }
 
+pub fn Round.has_clue_to_come(self) -> Bool { not @is_over() and not @stage.is_last_call() }
+
+// Lets time pass until the host's next clue.
+pub fn Round.advance_to_clue(edit self) {
+  while @has_clue_to_come() {
+    before = copy @stage
+    @advance(@host_due() - @clock)
+    if before.is_clue(@stage.move) { return }
+  }
+}
+
 // The time that's left to decide, once the host has opened all that he can.
 pub fn Round.last_call_left(self) -> Int? {
   if @stage.is_last_call() { @host_due() - @clock } else { none }

@@ -1,3 +1,6 @@
+import ./clues { clues_in }
+import ./helpers { whole_round }
+
 const nervous = Habits { pausing: :slows, opening: :whim, glancing: :steady }
 const an_hour = 3_600_000
 
@@ -56,4 +59,32 @@ test "the footage ends with what's on the stage" (habits: Habits, seed: Int, ms:
   var round = Round(habits, 3, 8, seed)
   round.advance(ms)
   expect round.stage == (round.footage.shots.last()?.stage else round.footage.opening_stage)
+}
+
+test "between any waits, a step lands on the next clue, and leaves the round as watching would" (
+  habits: Habits,
+  prize: Door,
+  pick: Door,
+  seed: Int,
+  waits: List<u8>,
+) {
+  set_time_limit(120s)
+  whole = whole_round(habits, prize, pick, seed)
+  clues = clues_in(whole.replay())
+  var stepped = Round(habits, prize, pick, seed)
+  for turn in 0..=clues.size {
+    stepped.advance(Int(waits.get(turn) else 0) * 4)
+    next = clues.first_where(clue => clue.at > stepped.clock)?.at
+    expect stepped.has_clue_to_come() == (next is not none)
+    until = next else stepped.clock
+    stepped.advance_to_clue()
+
+    var watched = Round(habits, prize, pick, seed)
+    watched.advance(until)
+    expect stepped.clock == until and stepped.footage == watched.footage
+    if next is none { break }
+  }
+
+  stepped.advance(an_hour)
+  expect stepped.footage == whole.footage and stepped.outcome == whole.outcome
 }

@@ -201,6 +201,23 @@ pub fn Show.advance(edit self, ms: Int) {
   if @contest.is_between_rounds() { @phase = :drumroll }
 }
 
+pub fn Show.can_step(self) -> Bool {
+  claim result
+    == (@contest.mode == :practice
+      and @phase == :playing
+      and @contest.rounds[@round_number - 1].stage.opened.size < 10)
+
+  @is_practice() and @phase == :playing and (@round()?.has_clue_to_come() else false)
+}
+
+// Takes a practice round on to the host's next clue.
+pub fn Show.step(edit self) {
+  claim @phase == old @phase
+  claim if not old @can_step() { identical(self, old self) }
+
+  if @can_step() { @contest.advance_to_clue() }
+}
+
 pub fn Show.press(edit self) {
   claim if old @phase == :playing and old @round() is some(before) and before.can_press() {
     @phase == :drumroll and @round()?.outcome?.choice == before.stage.spotlight

@@ -56,6 +56,9 @@ pub fn Stage.may_open(self) -> Bool {
   @host != @pick and not @is_open(@host) and not @is_last_call()
 }
 
+// Whether `move`, if it came next, would be a clue. He always walks on from an open door, so that isn't.
+pub fn Stage.is_clue(self, move: Move) -> Bool { move != :walk or not @is_open(@host) }
+
 fn next_closed(opened: [Door], from: Door, side: Side) -> Door? {
   match side {
     :right => all_doors.first_where(door => door > from and not opened.has(door))
