@@ -1,5 +1,7 @@
 import test_tabs { BrowserTab, css, wait }
-import ./helpers { doors_with, open_game, open_replay, start_round, text_of }
+import ./helpers {
+  doors_with, open_game, open_replay, start_practice, start_round, text_of, windows,
+}
 
 with test_tabs
 
@@ -22,6 +24,79 @@ test "the stage and the button fit a phone together, upright or on its side" {
   expect fits_across(tab)
   tab.click("Next round")
   expect tab.bounding_box(css(".theater")).y >= 0.0
+}
+
+fn is_in_sight(tab: BrowserTab, selector: Str, height: Int) -> Bool {
+  tab.bounding_boxes(css(selector)).all(box => box.y >= 0.0 and box.y + box.height <= F64(height))
+}
+
+// Whether the clue and the price are inside their panel, and clear of each other.
+fn holds_its_words(tab: BrowserTab) -> Bool {
+  panel = tab.bounding_box(css(".coaching"))
+  lines = tab.bounding_boxes(css(".commentary *, .price"))
+  every i, line in lines {
+    panel.y <= line.y
+      and line.y + line.height <= panel.y + panel.height
+      and not lines[..i].any(earlier => earlier.overlaps(line))
+  }
+}
+
+test "all through a practice round, the stage, odds, clue and a steady button show together" {
+  set_time_limit(5m)
+  (width, height) = each((360, 640), (844, 390), (1280, 720))
+  tab = start_practice(:stranger)
+  tab.resize(width, height)
+  tab.click("Pick door 7")
+  parts = ".theater, .odds, .coaching, .controls button"
+  buzzer = tab.bounding_box(css(".buzzer"))
+  tab.press("p")
+  buttons = tab.bounding_boxes(css(".controls button"))
+  while tab.is_enabled("Next clue") {
+    tab.press("n")
+    expect tab.bounding_boxes(css(".controls button")) == buttons
+    expect is_in_sight(tab, parts, height) and holds_its_words(tab) and fits_across(tab)
+    tab.press("p")
+    expect tab.bounding_box(css(".buzzer")) == buzzer and is_in_sight(tab, parts, height)
+    tab.press("p")
+  }
+}
+
+test "in a window of any size, a clue with a reason fits the room that's kept for it" {
+  set_time_limit(5m)
+  tab = start_practice(:stranger)
+  tab.click("Pick door 7")
+  tab.press("p")
+  while not text_of(tab, ".reason").contains("door 12") { tab.click("Next clue") }
+
+  for (width, height) in windows {
+    tab.resize(width, height)
+    expect holds_its_words(tab) and fits_across(tab)
+  }
+
+  tab.press("p")
+  open_replay(tab)
+  end = tab.attribute("Time", "max") else panic("the slider has no end")
+  for (width, height) in windows {
+    tab.resize(width, height)
+    tab.type("Time", "0")
+    room = tab.bounding_box(css(".clue")).height
+    tab.type("Time", end)
+    expect tab.count(css(".reason")) == 1 and tab.bounding_box(css(".clue")).height == room
+  }
+}
+
+test "once Next clue is disabled, pressing it once more doesn't resume, but P still does" {
+  set_time_limit(5m)
+  tab = start_practice(:lou)
+  expect fits_across(tab)
+  tab.click("Pick door 7")
+  tab.click("Pause")
+  while tab.is_enabled("Next clue") { tab.click("Next clue") }
+
+  tab.press("space")
+  expect tab.is_visible("Paused")
+  tab.press("p")
+  expect tab.is_visible("Last call! You keep door 7 in 6…")
 }
 
 test "each door's button lies over that door" {

@@ -3,18 +3,19 @@
   gap: 0.6rem;
   place-content: center stretch;
   justify-items: center;
-  min-height: 8rem;
+  min-height: var(--controls-height, 8rem);
   text-align: center;
 }
 h2 { font: 800 1.7rem/1.2 var(--font-heading); }
 p { margin: 0; color: var(--haze); }
+kbd { line-height: 1; }
 .won { color: var(--gold); }
 .last-call { color: var(--rose); font-weight: 700; }
 .row { justify-content: center; }
 
 .buzzer {
   width: 100%;
-  height: 5.6rem;
+  height: var(--buzzer-height, 5.6rem);
   margin-bottom: 0.5rem;
   border-radius: 3rem;
   background: linear-gradient(#e8433f, #b81c33);

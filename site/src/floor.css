@@ -1,12 +1,15 @@
 .console { display: grid; grid-template-columns: 1fr 1.15fr 1fr; gap: 0.8rem; min-height: 10.5rem; }
 .habits { display: grid; align-content: center; }
 
+/* Its height is fixed, with room for the longest clue, so that the button below it never moves. */
 .coaching {
   display: grid;
   grid-column: 1 / -1;
   grid-template-columns: 1fr auto;
   align-items: center;
-  padding-block: 0.3rem;
+  height: 4.2rem;
+  padding-block: 0;
+  line-height: 1.3;
 }
 .price { margin: 0; color: var(--gold); font-size: 1.15rem; font-weight: 700; }
 
@@ -45,15 +48,27 @@ small { display: block; color: var(--haze); }
   from { color: var(--rose); translate: 0 -0.4rem; }
 }
 
+/* A lower stage makes room for the odds and the clue. */
+@media (min-width: 641px) {
+  .practice { --stretch: 0.78; }
+}
+
 @media (max-width: 900px) {
   .console { grid-template-columns: 1fr; }
   .habits { order: 1; }
   .prize { font-size: 1.7rem; }
   .ladder { height: 2.8rem; }
+  .coached { --buzzer-height: 3.4rem; --controls-height: 5.8rem; gap: 0.6rem; }
+  .coaching { grid-template: 1fr 1.6rem / 1fr; height: 7rem; padding-inline: 0.6rem; }
+  .price { align-self: start; font-size: 1rem; }
 }
 
 @media (max-height: 480px) and (min-width: 641px) {
   .console { grid-template-columns: 1fr 1fr; }
   .habits { order: 1; grid-column: 1 / -1; }
   .meter { padding-block: 0.3rem; }
+  .practice { --stretch: 0.5; }
+  .coaching { grid-column: auto; grid-template: 1fr 1.4rem / 1fr; height: 6rem; }
+  .coached .meter { grid-column: 1 / -1; }
+  .price { align-self: start; font-size: 1rem; }
 }

@@ -16,7 +16,7 @@ pub view Floor() {
   live round = game.round
   live hints = game.show.hints()
 
-  <div class="proscenium">
+  <div class="proscenium" class.practice={game.is_practice}>
     <div class="boards">
       <Theater host={@host} scene={@round.map(round => scene_of(round, game.phase)) else Scene {}}/>
       if game.phase == :picking { <DoorButtons/> }

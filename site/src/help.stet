@@ -40,6 +40,12 @@ pub view Help() {
         </li>
       </ol>
       <p>"A match is five rounds, and the host keeps his habits throughout."</p>
+      <p>
+        <strong>"Practice"</strong>
+        " is a match with the odds showing as you play, along with why they moved and what the lit "
+        "door is worth. Pause it, and “Next clue” steps to the next thing that he gives away. "
+        "It earns no stars, and never changes your scores."
+      </p>
       <shortcuts.Sheet commands={keys.all_commands()}/>
       <label>
         <input

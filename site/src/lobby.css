@@ -26,7 +26,7 @@ section { display: grid; gap: 0.75rem; align-content: space-between; }
 .name { font-size: 0.85rem; font-weight: 700; white-space: nowrap; }
 
 .ways-to-play { display: grid; grid-template-columns: repeat(2, minmax(0, 1fr)); gap: 0.5rem; }
-.ways-to-play button.large { padding-inline: 0.4rem; line-height: 1.15; white-space: normal; }
+.ways-to-play button.large { padding: 0.3rem; font-size: 1rem; line-height: 1.15; white-space: normal; }
 
 @media (max-width: 900px) {
   .lobby { grid-template-columns: 1fr; }

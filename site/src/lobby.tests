@@ -33,3 +33,10 @@ test "Lou's and Percy's choices of goat promise no more than they do" {
   expect tab.texts(css(".dossier li:nth-child(2) div > *"))
     == ["Keeps clear of the prize", "Less likely to open a goat within two doors of it."]
 }
+
+test "the help explains practice, and lists its key" {
+  tab = open_tab("/")
+  tab.click("How to play")
+  expect tab.has_text(css("dialog"), "Practice is a match with the odds showing as you play")
+  expect tab.is_visible("Next clue, in a paused practice")
+}
