@@ -9,11 +9,15 @@ import ./keys
 import ./lobby { Lobby }
 import ./replay/booth { Booth }
 import ./rules/show { Show }
+import ./saved
 import ./summary { Summary }
 import ./top_bar { TopBar }
 
 // Until its summary has been shown, a real match is left only when the player has said so.
 claim before Show.walk_out(_) { dialog.confirm returned true }
+
+// Only a real match has a score, so practice never changes the saved ones.
+claim before saved.record(_, winnings) { Show.score(_) returned some(winnings) }
 
 // Every match is dealt from a random number that has just been drawn.
 claim before Show.start(_, _, _, seed) { Random.below(Int.max_value()) returned seed }

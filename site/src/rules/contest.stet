@@ -35,6 +35,8 @@ pub type Contest {
   claim every i, round in @rounds { round.hides_prize_at(@prize_doors[i]) }
   claim every i, round in @rounds { round.has_seed(@seeds[i]) }
   claim every method { @prize_doors == old @prize_doors and @seeds == old @seeds }
+  // However its time has passed, a round has left nothing undone that was due.
+  claim every round in @rounds { round.is_up_to_date() }
   // Rounds are played one at a time, and a finished one stays as it ended.
   claim every i in 0..@rounds.size - 1 { @rounds[i].outcome is not none }
   claim every method { @continues(old self) }
@@ -112,7 +114,10 @@ pub fn Contest.advance(edit self, ms: Int) {
 }
 
 pub fn Contest.advance_to_clue(edit self) {
-  claim @rounds.size == old @rounds.size
+  claim @rounds.size == old @rounds.size and @is_between_rounds() == old @is_between_rounds()
+  claim if old @rounds.last() is some(before) and before.has_clue_to_come() {
+    @rounds.last() is some(after) and after.is_at_first_clue_after(before)
+  }
 
   if not @rounds.is_empty() { @rounds[@rounds.size - 1].advance_to_clue() }
 }

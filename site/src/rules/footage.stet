@@ -8,6 +8,12 @@ pub data Shot { at: Int, is_new_move: Bool, stage: Stage }
 
 pub data Footage { opening_stage: Stage, shots: List<Shot> = [] }
 
+pub spec fn Footage.is_clue(self, shot: Int) -> Bool {
+  require 0 <= shot < @shots.size
+
+  @shots[shot].is_new_move and @stage_after(shot).is_clue(@shots[shot].stage.move)
+}
+
 // The stage as it was after the first `count` shots.
 pub spec fn Footage.stage_after(self, count: Int) -> Stage {
   require 0 <= count <= @shots.size

@@ -30,7 +30,7 @@ pub fn Replay.new(habits: Habits, footage: Footage, length: Int) -> Replay {
   // There's no hindsight. The odds start even, and each reading comes from the one before it and
   // from one more shot.
   claim result.readings.size == footage.shots.size + 1 and result.length == length
-  claim identical(result.readings[0].odds, Odds.even())
+  claim identical(result.readings[0].odds, Odds.even()) and not result.readings[0].is_new_move
   claim result.readings[0].at == 0 and result.readings[0].stage == footage.opening_stage
   claim every i, shot in footage.shots {
     (before, after) = (result.readings[i], result.readings[i + 1])
@@ -51,6 +51,27 @@ pub fn Replay.new(habits: Habits, footage: Footage, length: Int) -> Replay {
   for i, shot in footage.shots { readings.push(readings[i].after(habits, shot)) }
 
   Replay { habits, readings, length }
+}
+
+// Two replays agree for as long as their footage does.
+pub proof fn same_shots_same_odds(
+  habits: Habits,
+  a: Footage,
+  a_length: Int,
+  b: Footage,
+  b_length: Int,
+  count: Int,
+) {
+  require 0 <= count <= min(a.shots.size, b.shots.size) and a.opening_stage == b.opening_stage
+  require every i in 0..count { a.shots[i] == b.shots[i] }
+  claim identical(
+    Replay(habits, a, a_length).readings[count],
+    Replay(habits, b, b_length).readings[count],
+  )
+
+  if count > 0 {
+    same_shots_same_odds(habits, a, a_length, b, b_length, count - 1)
+  }
 }
 
 pub fn Replay.reading_at(self, ms: Int) -> Reading {

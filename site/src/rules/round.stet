@@ -4,7 +4,7 @@ import random
 import ./doors { Door, last_reveal }
 import ./footage { Footage, Shot }
 import ./habits { Habits, Roll, certain }
-import ./replay { Replay }
+import ./replay { Replay, same_shots_same_odds }
 import ./stage { Move, Stage, entrance_ms, spotlight_ms }
 
 // How long the player has to decide once there are only two doors.
@@ -36,6 +36,11 @@ pub type Round {
   // The footage runs from the bare stage to the one that's showing.
   claim @footage.opening_stage == Stage(@stage.pick)
   claim @footage.stage_after(@footage.shots.size) == @stage
+  // Its shots are in order, and none is from the future.
+  claim every later, shot in @footage.shots {
+    shot.at <= @clock and every earlier in 0..later { @footage.shots[earlier].at <= shot.at }
+  }
+  claim @clock <= min(move_ends(@stage), light_ends(@stage))
   // The host acts by his habits from first to last, with a new roll of the dice for each move.
   claim @dice_history.size == @footage.shots.size + 1
   claim identical(@dice_history[@footage.shots.size], @dice)
@@ -70,6 +75,9 @@ pub type Round {
       and every i, shot in old @footage.shots { @footage.shots[i] == shot }
   }
   claim every method { identical(@dice_history[0], old @dice_history[0]) }
+  claim every pub method {
+    if old @is_up_to_date() { @is_up_to_date() }
+  }
   // There's only one switch, since nothing changes a round that's over.
   claim every method {
     if old @outcome is not none { identical(self, old self) }
@@ -87,6 +95,11 @@ spec fn move_ends(stage: Stage) -> Int {
 }
 
 spec fn light_ends(stage: Stage) -> Int { stage.spotlight_since + spotlight_ms }
+
+// Whether everything that was due by now has happened.
+pub spec fn Round.is_up_to_date(self) -> Bool {
+  @outcome?.ending == :timed_out or @clock < min(move_ends(@stage), light_ends(@stage))
+}
 
 // These three let a claim speak of what an edit would leave.
 fn with_move(take stage: Stage, move: Move, now: Int) -> Stage? {
@@ -131,7 +144,7 @@ spec fn Round.is_out_of_time(self) -> Bool {
 
 pub fn Round.new(habits: Habits, prize_door: Door, pick: Door, seed: Int) -> Round {
   claim result.habits == habits and result.hides_prize_at(prize_door) and result.has_seed(seed)
-  claim result.stage.pick == pick and not result.is_over()
+  claim result.stage.pick == pick and not result.is_over() and result.is_up_to_date()
 
   stage = Stage(pick)
   footage = Footage { opening_stage: stage }
@@ -169,6 +182,29 @@ pub fn Round.press(edit self) {
   @finish(if @stage.spotlight == @stage.pick { :stayed } else { :switched }, @stage.spotlight)
 }
 
+spec fn Round.is_in_same_move_as(self, earlier: Round) -> Bool {
+  not @is_over()
+    and @stage.opened == earlier.stage.opened
+    and @stage.host == earlier.stage.host
+    and move_ends(@stage) == move_ends(earlier.stage)
+    and every i in earlier.footage.shots.size..@footage.shots.size {
+      not @footage.shots[i].is_new_move
+    }
+}
+
+spec fn Round.is_one_move_on_from(self, earlier: Round) -> Bool {
+  (first, end) = (earlier.footage.shots.size, @footage.shots.size)
+  not @is_over()
+    and @stage.move_since == @clock
+    and (@stage.move == :open or @stage.opened == earlier.stage.opened)
+    and (any i in first..end { @footage.shots[i].is_new_move })
+    and every i in first..end {
+      if @footage.shots[i].is_new_move {
+        @footage.shots[i].at == @clock and @footage.is_clue(i) == earlier.stage.is_clue(@stage.move)
+      }
+    }
+}
+
 // Plays out everything that's due in the next `ms` milliseconds.
 pub fn Round.advance(edit self, ms: Int) {
   require ms >= 0
@@ -182,8 +218,17 @@ pub fn Round.advance(edit self, ms: Int) {
   claim @is_over() or @clock == old @clock + ms
   claim @is_over() or @clock < min(move_ends(@stage), light_ends(@stage))
 
+  // If the time ends just as the host's move does, he begins one more.
+  claim if old @has_clue_to_come() and old @clock + ms == move_ends(old @stage) {
+    @is_one_move_on_from(old self)
+  }
+
   until = @clock + ms
   while not @is_over() {
+    invariant if old @has_clue_to_come() and until == move_ends(old @stage) {
+      @is_in_same_move_as(old self) or (@is_one_move_on_from(old self) and @clock == until)
+    }
+
     due = min(@host_due(), @spotlight_due())
     @clock = min(due, until)
     if due > until { return }
@@ -193,9 +238,27 @@ pub fn Round.advance(edit self, ms: Int) {
 
 pub fn Round.has_clue_to_come(self) -> Bool { not @is_over() and not @stage.is_last_call() }
 
+// Whether there has been a clue since `earlier`, and no time has passed since the first such one.
+pub spec fn Round.is_at_first_clue_after(self, earlier: Round) -> Bool {
+  (first, end) = (earlier.footage.shots.size, @footage.shots.size)
+  (any i in first..end { @footage.is_clue(i) })
+    and every i in first..end { not @footage.is_clue(i) or @footage.shots[i].at == @clock }
+}
+
 // Lets time pass until the host's next clue.
 pub fn Round.advance_to_clue(edit self) {
+  claim @outcome == old @outcome
+  claim if old @has_clue_to_come() {
+    @is_at_first_clue_after(old self)
+  } else {
+    identical(self, old self)
+  }
+
   while @has_clue_to_come() {
+    invariant @outcome == old @outcome
+    invariant if old @has_clue_to_come() { @has_clue_to_come() } else { identical(self, old self) }
+    invariant every i in old @footage.shots.size..@footage.shots.size { not @footage.is_clue(i) }
+
     before = copy @stage
     @advance(@host_due() - @clock)
     if before.is_clue(@stage.move) { return }
@@ -237,4 +300,47 @@ fn Round.finish(edit self, ending: Ending, choice: Door) {
   proved require ending != :timed_out or @is_out_of_time()
 
   @outcome = Outcome { ending, choice, prize_door: @prize_door, stake: @stage.prize() }
+}
+
+// Whether two rounds were dealt and picked alike. Their time may have passed in any way.
+pub spec fn Round.has_same_deal(self, other: Round) -> Bool {
+  @habits == other.habits
+    and @prize_door == other.prize_door
+    and @stage.pick == other.stage.pick
+    and identical(@dice_history[0], other.dice_history[0])
+}
+
+pub proof fn same_deal_same_shots(a: Round, b: Round, count: Int) {
+  require a.has_same_deal(b) and 0 <= count <= min(a.footage.shots.size, b.footage.shots.size)
+  claim every i in 0..count { a.footage.shots[i] == b.footage.shots[i] }
+  claim identical(a.dice_history[count], b.dice_history[count])
+
+  if count > 0 { same_deal_same_shots(a, b, count - 1) }
+}
+
+// At any given time, the same things have happened in a round that was stepped as in one that was
+// watched, at whatever pace.
+pub proof fn stepping_changes_nothing(stepped: Round, watched: Round) {
+  require stepped.has_same_deal(watched) and stepped.clock == watched.clock
+  require stepped.is_up_to_date() and watched.is_up_to_date()
+  require not stepped.is_over() and not watched.is_over()
+  claim stepped.footage == watched.footage and stepped.stage == watched.stage
+
+  same_deal_same_shots(
+    stepped,
+    watched,
+    min(stepped.footage.shots.size, watched.footage.shots.size),
+  )
+}
+
+// The odds of a round in play are the ones that its replay gives for that moment, whatever comes
+// next.
+pub proof fn odds_in_play_are_the_replays(now: Round, later: Round) {
+  require now.has_same_deal(later) and now.footage.shots.size <= later.footage.shots.size
+  require now.is_up_to_date() and not now.is_over()
+  claim identical(now.replay().reading_at(now.clock), later.replay().reading_at(now.clock))
+
+  spec count = now.footage.shots.size
+  same_deal_same_shots(now, later, count)
+  same_shots_same_odds(now.habits, now.footage, now.clock, later.footage, later.clock, count)
 }

@@ -91,7 +91,8 @@ pub fn Show.round(self) -> read Round? {
 // The habits that the player is told of.
 pub fn Show.dossier(self) -> Habits? {
   claim result is none or result == @contest.habits
-  claim (result is none) == (@contest.host == :stranger and @contest.mode == :real and @phase != :summary)
+  claim (result is none)
+    == (@contest.host == :stranger and @contest.mode == :real and @phase != :summary)
 
   if @phase == :summary or not @contest.has_secret_habits() { @contest.habits } else { none }
 }
@@ -213,7 +214,13 @@ pub fn Show.can_step(self) -> Bool {
 // Takes a practice round on to the host's next clue.
 pub fn Show.step(edit self) {
   claim @phase == old @phase
-  claim if not old @can_step() { identical(self, old self) }
+  claim if old @can_step() {
+    @contest.rounds[@round_number - 1].is_at_first_clue_after(
+      old @contest.rounds[@round_number - 1]
+    )
+  } else {
+    identical(self, old self)
+  }
 
   if @can_step() { @contest.advance_to_clue() }
 }

@@ -56,7 +56,7 @@ pub fn Stage.may_open(self) -> Bool {
   @host != @pick and not @is_open(@host) and not @is_last_call()
 }
 
-// Whether `move`, if it came next, would be a clue. He always walks on from an open door, so that isn't.
+// Whether `move` would be a clue if it came next. Walking on from an open door never is.
 pub fn Stage.is_clue(self, move: Move) -> Bool { move != :walk or not @is_open(@host) }
 
 fn next_closed(opened: [Door], from: Door, side: Side) -> Door? {
