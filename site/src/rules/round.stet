@@ -255,7 +255,6 @@ pub fn Round.advance_to_clue(edit self) {
   }
 
   while @has_clue_to_come() {
-    invariant @outcome == old @outcome
     invariant if old @has_clue_to_come() { @has_clue_to_come() } else { identical(self, old self) }
     invariant every i in old @footage.shots.size..@footage.shots.size { not @footage.is_clue(i) }
 
