@@ -1,6 +1,7 @@
 import test_tabs { BoundingBox, BrowserTab, css, wait }
 import ../helpers {
-  doors_with, host_does, host_door, start_match, start_round, switch_to, wait_until, windows,
+  doors_with, host_does, host_door, start_match, start_practice, start_round, switch_to, wait_until,
+  windows,
 }
 import ../rules/doors { Door }
 
@@ -64,6 +65,14 @@ test "beside either curtain, the whole tag shows in a window of any size" {
   follow_tag(each(1, 12), [(360, 640)] + windows)
 }
 
+test "on a practice's lower stage, the whole tag still shows beside either curtain" {
+  set_time_limit(5m)
+  door = each(1, 12)
+  tab = start_practice(:monty)
+  tab.click("Pick door {door}")
+  expect_whole_tag(tab, door, shapes)
+}
+
 test "on a phone, the arrow of a glance off the end of the row stays on the stage" {
   set_time_limit(120s)
   tab = start_match(:sal)
@@ -77,7 +86,7 @@ test "on a phone, the arrow of a glance off the end of the row stays on the stag
 
 test "wherever the host glances, the arrow's point shows, and is on the side that he looks to" {
   set_time_limit(5m)
-  tab = start_match(:sal)
+  tab = if each(true, false) { start_match(:sal) } else { start_practice(:sal) }
   tab.click("Pick door 2")
   var glances = List<(Int, Bool)>()
   for _ in 0..6 {
