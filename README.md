@@ -69,6 +69,9 @@ the show to the host's next clue and stays paused, until his last goat is out. T
 - The Stranger's habits are drawn as usual, but are listed from the start, and presses get verdicts.
 - "Practice again" and "Play for real" deal a new match with the same host, so the Stranger's habits
   are drawn again.
+- Decided here: a door that the host has opened says "goat", as in the replay. A clue that says "The
+  odds hardly move" has no reason. Holding N steps once. On a wide screen the stage is a little lower,
+  and on a phone the button is, to make room for the clue.
 
 ## The rules that it keeps
 
@@ -96,7 +99,8 @@ The rules are in site/src/rules, which has no vars or views.
 - His pauses and glances lean the way that their words say, however many goats are out.
 - No tell is a sure thing: whatever he does, short of opening a door, he might do wherever the
   prize is. When he moves depends only on what could be seen.
-- The habits that a match lists are the ones that he has. The Stranger's are listed only at its end.
+- The habits that a match lists are the ones that he has. In a real match, the Stranger's are listed
+  only at its end. In practice, everyone's are listed throughout.
 
 *The odds*
 
@@ -104,14 +108,27 @@ The rules are in site/src/rules, which has no vars or views.
 - The replay's odds have no hindsight. They start even, and each moment's come by Bayes' formula
   from the moment before, the next shot of the footage and the habits of that match's host.
 - Each line of the summary has its own round's doors, prize, winnings and last odds.
-- The verdict on a choice is withheld against the Stranger, and against nobody else.
+- The verdict on a choice is withheld in a real match against the Stranger, and in no other. So are
+  the clues' reasons, until that match's summary has been shown.
 
 *The match*
 
 - A match is five rounds, one at a time, and a finished round stays as it ended.
-- It's one match from the first pick to the summary. While the page stays open, one whose summary
-  hasn't been shown is left only after a yes in a dialog, and can't then be taken up again.
-- "Play again" keeps the host, and every match that's played is dealt from a new random number.
+- It's one match from the first pick to the summary. While the page stays open, a real one whose
+  summary hasn't been shown is left only after a yes in a dialog. No match can be taken up again.
+- The match after a summary keeps the host, and every match that's played, in practice or for real,
+  is dealt from a new random number.
+
+*Practice*
+
+- A match is practice or real from start to end. A score is saved only for a real match that's over.
+- The stage is given odds in a practice, from the pick to the result, and never in a real match.
+- Those odds are the ones that the round's replay gives for that moment, whatever happens later.
+- There's a price just while a press would count: the lit door's odds times the prize.
+- A step is possible only in a practice round with a goat still to come. It stops at the moment of
+  the host's next clue, and never ends the round.
+- At any time in a round, the host and the spotlight have done the same things, whether that time
+  was stepped through or watched.
 
 **Where the proofs stop:**
 
@@ -125,7 +142,8 @@ The rules are in site/src/rules, which has no vars or views.
 
 **Kept by the compiler:** no screen can read the prize's door until the round is over, or play a
 copy of the round to find it. By package.stet, only game.stet and the lobby's rehearsal can start a
-match or move one on, only a match can make a round, and only a round can make a replay.
+match or move one on, only a match can make a round, and only a round can make a replay. Only
+the booth, the scorecard and a practice's hints can ask for one.
 
 **Checked at run time:** the range of a door, a roll or a count of goats, and that no step of the
 clock is negative, wherever the compiler hasn't proved it.
@@ -139,13 +157,18 @@ clock is negative, wherever the compiler hasn't proved it.
   rounds that look alike, and with how often the favorite really wins.
 - That the odds on the screen follow from the habits on the screen, clue by clue, for every host and
   for the Stranger as he's unmasked.
+- A reason's two figures, which are compared with sums done by hand and, through whole rounds, with
+  the swing that they explain. That a practice's clue is the one that its replay gives.
+- That a step needs a pause, and leaves the show paused.
+- That a practice's stage, odds, clue and button show together at 360 by 640, 844 by 390 and 1280 by
+  720, and that the button stays put through a whole round.
 - How strong each habit is, and that his choice of goat fits its words. That last is proved only for
   the end of a long pause. It also fades as he grows restless: each door that he leaves shut makes
   him likelier to open the next, and after 18 in a row, any goat will do.
 - That reading a host pays better than guessing or waiting.
 - That a round ends if nobody presses. It's left to chance, so there's no fixed limit on how long.
 - That the best press in a replay is the best of all the moments in that round.
-- That the browser is told to ask before a reload just while there's a match to lose, and that a
+- That the browser is told to ask before a reload just while there's a real match to lose, and that a
   player who stays has the same match to go on with.
 - That a double click or tap does only what its button says.
 - That every mark can be seen, and so can the whole YOURS tag and the point of a glance's arrow.
@@ -159,7 +182,7 @@ The sound is played in a test, but nobody has listened to it.
 
 | In site/src | |
 |-|-|
-| rules/ | The stage, habits, round, match and order of screens, and the odds and the scorecard |
+| rules/ | The stage, habits, round, match and order of screens, and the odds, a practice's hints and the scorecard |
 | game.stet | The show in progress, and its clock |
 | art/ | The SVG of the set, the doors and the hosts |
 | replay/ | The replay and its two graphs |

@@ -8,8 +8,8 @@ limits site
   only site/src/rules/contest may use site/src/rules/round.Round.new
   only site/src/rules/round may use site/src/rules/replay.Replay.new
   only site/src/rules/replay may use site/src/rules/odds.Odds.after
-  // Only the show can ask for the odds of a round in play, and it gives them only in practice. The
-  // booth and the scorecard have rounds that are over.
+  // The odds of a round in play come only through the show, which gives them only in practice. The
+  // booth and the scorecard are for rounds that are over.
   only site/src/rules/hints, site/src/rules/scorecard, site/src/replay/booth may use site/src/rules/round.Round.replay
   only site/src/rules/show may use site/src/rules/hints.Hints.new
   // There's one show, and the only other matches are the rehearsals in the lobby.
