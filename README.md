@@ -115,14 +115,15 @@ The rules are in site/src/rules, which has no vars or views.
 
 - A match is five rounds, one at a time, and a finished round stays as it ended.
 - It's one match from the first pick to the summary. While the page stays open, a real one whose
-  summary hasn't been shown is left only after a yes in a dialog. No match can be taken up again.
+  summary hasn't been shown is left only after a yes in a dialog. A match that has been left
+  can't be taken up again.
 - The match after a summary keeps the host, and every match that's played, in practice or for real,
   is dealt from a new random number.
 
 *Practice*
 
 - A match is practice or real from start to end. A score is saved only for a real match that's over.
-- The stage is given odds in a practice, from the pick to the result, and never in a real match.
+- The stage is given odds in a practice, from the pick through the result, and never in a real match.
 - Those odds are the ones that the round's replay gives for that moment, whatever happens later.
 - There's a price just while a press would count: the lit door's odds times the prize.
 - A step is possible only in a practice round with a goat still to come. It stops at the moment of
@@ -159,7 +160,7 @@ clock is negative, wherever the compiler hasn't proved it.
   for the Stranger as he's unmasked.
 - A reason's two figures, which are compared with sums done by hand and, through whole rounds, with
   the swing that they explain. That a practice's clue is the one that its replay gives.
-- That a step needs a pause, and leaves the show paused.
+- Which of the host's moves count as clues. That a step needs a pause, and leaves the show paused.
 - That a practice's stage, odds, clue and button show together at 360 by 640, 844 by 390 and 1280 by
   720, and that the button stays put through a whole round.
 - How strong each habit is, and that his choice of goat fits its words. That last is proved only for
@@ -182,7 +183,7 @@ The sound is played in a test, but nobody has listened to it.
 
 | In site/src | |
 |-|-|
-| rules/ | The stage, habits, round, match and order of screens, and the odds, a practice's hints and the scorecard |
+| rules/ | The stage, habits, round, match and order of screens, and the odds, hints and scorecard |
 | game.stet | The show in progress, and its clock |
 | art/ | The SVG of the set, the doors and the hosts |
 | replay/ | The replay and its two graphs |
