@@ -12,6 +12,9 @@ shrinks the prize.
 It's written in Stet, and needs Node 22.15 or later. Stet's pages are experimental, and this one has
 only been tried in Chromium.
 
+**A question for the owner:** should the host open the door that you gave up even when the prize is
+behind it? SPEC.md says that he never opens the prize's door, so he doesn't. See "The drumroll".
+
 ## How to play
 
 1. **Choose a host.** Each has three habits: when he pauses, which goats he opens, and where he
@@ -28,7 +31,7 @@ best match against each host, but not a match in progress.
 Where the brief was silent, these were decided for a real match. A practice differs as told below.
 
 - A press ends the round, and locks in the prize at its present value. Your door then opens, and so
-  does the prize's. The host has no part in that.
+  does the prize's. The host opens neither, but after a switch he shows the goat that you gave up.
 - The spotlight visits your own door too, and a press there stays with it.
 - The host stops when two doors are left. If you haven't pressed six seconds later, you keep yours.
 - While the host is walking, Space is the press, whichever button has the focus. So after a pause,
@@ -54,6 +57,21 @@ Where the brief was silent, these were decided for a real match. A practice diff
   by their odds just before the clue. In a real match, the Stranger's replays give no reasons until
   the summary has been shown, since they'd give him away.
 
+## The drumroll
+
+After a switch it lasts three seconds, at either pace, in a real match or a practice. The tag and the
+spotlight go to your new door, and the host goes back to the one that you first picked, hurrying if
+it's far. At 1.5 seconds he opens it, and it stays open through the result. If you stay, or time runs
+out, the drumroll lasts 1.5 seconds, and he neither walks nor opens anything.
+
+- **If you gave up the prize, he leaves its door shut,** since he never opens the prize's door. He
+  walks there just the same, and stands by it. The words stay "You switch to door 3…", and the door
+  opens with the result, at three seconds. So a player who knows this can tell at 1.5 that they've lost.
+- What you win is settled at your press, and nothing in the drumroll changes it or the prize's value.
+- It's only for show. That door isn't one of the round's goats, leaves no mark and is no clue, and in
+  practice it keeps the odds that it had. The odds, replay and summary are what they'd be without it.
+- Like any drumroll, it can't be paused, and goes on behind a dialog or in a hidden tab.
+
 ## Practice
 
 "Practice with Monty", or with any other host, deals a match under the usual rules with the odds
@@ -69,9 +87,9 @@ the show to the host's next clue and stays paused, until his last goat is out. T
 - The Stranger's habits are drawn as usual, but are listed from the start, and presses get verdicts.
 - "Practice again" and "Play for real" deal a new match with the same host, so the Stranger's habits
   are drawn again.
-- Decided here: a door that the host has opened says "goat", as in the replay. A clue that says "The
-  odds hardly move" has no reason. Holding N steps once. On a wide screen the stage is a little lower,
-  and on a phone the button is, to make room for the clue.
+- Decided here: a door that the host opened before the round's end says "goat", as in the replay. A
+  clue that says "The odds hardly move" has no reason. Holding N steps once. On a wide screen the
+  stage is a little lower, and on a phone the button is, to make room for the clue.
 
 ## The rules that it keeps
 
