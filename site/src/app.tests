@@ -1,6 +1,7 @@
 import test_tabs { BrowserTab, css, wait }
 import ./helpers {
-  doors_with, open_game, open_replay, start_practice, start_round, text_of, windows,
+  doors_with, open_game, open_replay, start_practice, start_round, text_of, wait_for_result,
+  windows,
 }
 
 with test_tabs
@@ -195,7 +196,7 @@ test "from the lobby to the next match, pressing a button twice does only what t
 
     expect tab.count(css(".buzzer")) == 1
     tab.press("space")
-    wait(1600ms)
+    wait_for_result(tab)
     if number % 2 == 0 {
       press_twice(tab, "See the replay", is_finger)
       expect plays_from_the_start(tab)

@@ -1,5 +1,5 @@
 import test_tabs { BrowserTab, css, wait }
-import ./helpers { doors_with, start_practice, start_round, switch_to, text_of }
+import ./helpers { doors_with, start_practice, start_round, switch_to, text_of, wait_for_result }
 import ./rules/hosts { Host }
 
 with test_tabs
@@ -98,7 +98,7 @@ test "a press after stepping holds the odds still, and its replay has the same c
   tab.click("Resume")
   wait(300ms)
   tab.click("Switch to door 3")
-  for _ in 0..2 {
+  for _ in 0..3 {
     expect odds(tab) == rows[1].odds() and words(tab) == rows[1].words[..3]
     wait(1600ms)
   }
@@ -130,7 +130,7 @@ test "Percy's goat has a reason, and the glance after it says nothing" {
   expect text_of(tab, ".commentary span") == "That says nothing about the prize."
   tab.click("Resume")
   tab.press("space")
-  wait(1600ms)
+  wait_for_result(tab)
   tab.click("See the replay")
   expect text_of(tab, ".offer.yours strong").ends_with("at 2.5 s")
 }

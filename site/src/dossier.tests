@@ -1,6 +1,8 @@
 // These hold the habits that the page lists against the odds that it shows.
 import test_tabs { BrowserTab, css, wait }
-import ./helpers { hurry_through_match, open_game, start_match, start_practice, text_of }
+import ./helpers {
+  hurry_through_match, open_game, start_match, start_practice, text_of, wait_for_result,
+}
 import ./rules/doors { all_doors }
 import ./rules/habits { Glancing, Opening, Pausing }
 import ./rules/hosts { Host }
@@ -147,7 +149,7 @@ test "in practice, the Stranger's habits are listed from the start, and the odds
     wait(6s)
     expect listed_habits(tab) == habits
     tab.press("space")
-    wait(1600ms)
+    wait_for_result(tab)
     tab.click(if number < 5 { "Next round" } else { "Final score" })
   }
 

@@ -16,7 +16,7 @@ test "the button names the lit door, and a press takes it" {
 
   // Nothing gives the answer away during the drumroll.
   expect doors_with(tab, "winner") == [] and not doors_with(tab, "open").has(3)
-  wait(1600ms)
+  wait(3100ms)
   expect doors_with(tab, "open").has(3) and tab.count(css(".winner .trophy")) == 1
 }
 
@@ -149,7 +149,7 @@ test "from the end of a practice round, the price goes and the odds give nothing
   wait_until(() => doors_with(tab, "lit") == [door])
   before = odds_and_clue(tab)
   tab.press("space")
-  for _ in 0..20 {
+  for _ in 0..35 {
     expect odds_and_clue(tab) == before
     expect tab.count(css(".price, .odds .prized, .odds .chosen")) == 0
     wait(frame)

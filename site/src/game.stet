@@ -3,11 +3,11 @@ import router
 import ./frames { Ticker }
 import ./rules/contest { Mode }
 import ./rules/doors { Door, door_count }
+import ./rules/drumroll { roll_ms }
 import ./rules/hosts { Host }
 import ./rules/show { Show }
 import ./saved
 
-const drumroll_time = 1500ms
 const relaxed_speed = 0.6
 
 pub var show = Show()
@@ -22,6 +22,7 @@ pub live winnings = @show.winnings()
 pub live is_practice = @show.is_practice()
 pub live is_under_way = @show.is_under_way()
 pub live is_running = @phase == :playing and not @is_paused
+pub live is_second_roll = @phase == :drumroll and @show.drumroll_clock >= roll_ms
 pub live move_on_label = if @show.contest.is_over() { "Final score" } else { "Next round" }
 
 pub fn start(host: Host, mode: Mode) { @show.start(host, mode, Random.below(Int.max_value())) }
@@ -93,6 +94,10 @@ task pause_when_away {
 task build_suspense {
   run while @phase == :drumroll
 
-  await sleep(drumroll_time)
-  @show.open_the_door()
+  var played_ms = 0
+  while @phase == :drumroll {
+    await sleep(Duration.from_ms(roll_ms))
+    played_ms += roll_ms
+    @show.drum_until(played_ms)
+  }
 }

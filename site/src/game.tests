@@ -56,7 +56,7 @@ test "the browser asks before a reload, from the start of a match to its last re
     }
     moment => {
       hurry_to_last_drumroll(tab)
-      if moment != "last drumroll" { wait(1600ms) }
+      if moment != "last drumroll" { wait(3100ms) }
       if moment == "last replay" { tab.click("See the replay") }
     }
   }

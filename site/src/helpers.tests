@@ -65,11 +65,18 @@ pub fn wait_until(condition: fn() -> Bool) {
   panic("it didn't happen in five minutes")
 }
 
+// How long the drumroll that has just begun should last.
+pub fn drumroll_time(tab: BrowserTab) -> Duration {
+  if text_of(tab, ".controls h2").starts_with("You switch") { 3s } else { 1500ms }
+}
+
+pub fn wait_for_result(tab: BrowserTab) { wait(drumroll_time(tab) + frame) }
+
 // Presses when the spotlight reaches a door, and waits for the result.
 pub fn switch_to(tab: BrowserTab, door: Int) {
   wait_until(() => doors_with(tab, "lit") == [door])
   tab.press("space")
-  wait(1600ms)
+  wait_for_result(tab)
 }
 
 // The door that the host is standing at, or is nearest to.
@@ -85,7 +92,7 @@ pub fn host_does(tab: BrowserTab, gesture: Str) -> Bool { tab.count(css(".does-{
 // Presses on whichever door is lit, and goes on to the replay.
 pub fn open_replay(tab: BrowserTab) {
   tab.press("space")
-  wait(1600ms)
+  wait_for_result(tab)
   tab.click("See the replay")
 }
 
@@ -94,7 +101,7 @@ pub fn hurry_through_round(tab: BrowserTab) -> Int {
   tab.click("Pick door 7")
   wait(1500ms)
   tab.press("space")
-  wait(1600ms)
+  wait_for_result(tab)
   prize_door = doors_with(tab, "winner")[0]
   tab.click(if tab.is_visible("Next round") { "Next round" } else { "Final score" })
   prize_door

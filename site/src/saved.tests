@@ -16,7 +16,7 @@ test "two tabs that finish their matches at the same moment keep both scores" {
   for tab in tabs { tab.click("Pick door 7") }
   wait(1500ms)
   for tab in tabs { tab.press("space") }
-  wait(1600ms)
+  wait(3100ms)
   won = tabs.map(tab => text_of(tab, ".winnings"))
   for tab in tabs {
     tab.reload()

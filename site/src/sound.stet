@@ -32,7 +32,7 @@ task follow_host {
 }
 
 task follow_ending {
-  restart on game.phase
+  restart on game.phase, game.is_second_roll
 
   outcome = game.round?.outcome else return
   if game.phase == :drumroll { play(tunes.drumroll()) }

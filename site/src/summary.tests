@@ -1,5 +1,5 @@
 import test_tabs { BrowserTab, css, wait }
-import ./helpers { doors_with, open_game, switch_to, text_of, wait_until }
+import ./helpers { doors_with, drumroll_time, open_game, switch_to, text_of, wait_until }
 
 with test_tabs
 
@@ -19,7 +19,7 @@ fn play_round(tab: BrowserTab) -> Seen {
   // The total mustn't give the answer away during the drumroll.
   before = text_of(tab, ".winnings")
   tab.press("space")
-  wait(1400ms)
+  wait(drumroll_time(tab) - 100ms)
   expect text_of(tab, ".winnings") == before
   wait(200ms)
   Seen {

@@ -80,7 +80,7 @@ test "leaving a match asks first, and records nothing" {
   // The drumroll that was under way mustn't bring the round back.
   tab.click("Back to the hosts")
   tab.click("Leave")
-  wait(3s)
+  wait(4s)
   expect tab.texts(css(".best")).all(best => best == "Not played")
   tab.click("Play against Monty")
   expect text_of(tab, ".round-number") == "Round 1 of 5" and tab.is_visible("Pick a door")
@@ -100,7 +100,7 @@ test "a round plays through with the sound on" {
   tab.click("Turn sound on")
   wait(6s)
   tab.press("space")
-  wait(2s)
+  wait(3500ms)
   expect tab.is_visible("See the replay") and tab.is_visible("Turn sound off")
 }
 
@@ -121,7 +121,7 @@ test "the last drumroll can end behind the question, and staying then shows the 
   tab = start_match(:monty)
   hurry_to_last_drumroll(tab)
   tab.click("Back to the hosts")
-  wait(3s)
+  wait(4s)
   tab.click("Stay")
   tab.click("Final score")
   expect tab.is_visible("Play again")
@@ -145,7 +145,7 @@ test "staying at the last result keeps the Stranger masked, and after the summar
   set_time_limit(5m)
   tab = start_match(:stranger)
   hurry_to_last_drumroll(tab)
-  wait(1600ms)
+  wait(3100ms)
   before = tab.screen()
   tab.click("Back to the hosts")
   expect text_of(tab, "dialog :is(h2, p, button)")

@@ -1,6 +1,7 @@
 // The match that's being played, and which part of it is on the screen.
 import ./contest { Contest, Mode, round_count }
 import ./doors { Door }
+import ./drumroll
 import ./habits { Habits }
 import ./hints { Hints }
 import ./hosts { Host }
@@ -14,6 +15,8 @@ pub type Show {
   pub readonly contest: Contest,
   // The round that's on the screen, counting from 1. After a match, any of them can be replayed.
   pub readonly round_number: Int = 1,
+  // How much of the latest round's drumroll has been played, in milliseconds.
+  pub readonly drumroll_clock: Int = 0,
   has_shown_summary: Bool = false,
 }
   claim 1 <= @round_number <= round_count
@@ -28,6 +31,12 @@ pub type Show {
       :replay => (@round_number == played or played == round_count) and is_between
       :summary => played == round_count and is_between
     }
+  }
+  // Every drumroll starts from the beginning.
+  claim if @phase == :playing { @drumroll_clock == 0 }
+  // What's won is settled when the round ends, and nothing in its drumroll changes the match.
+  claim every method {
+    if old @phase == :drumroll { identical(@contest, old @contest) }
   }
   // It's one match from the first pick to the summary, unless the player walks out.
   claim every method {
@@ -180,6 +189,7 @@ pub fn Show.pick(edit self, door: Door) {
 
   if @phase != :picking { return }
   @contest.pick(door)
+  @drumroll_clock = 0
   @phase = :playing
 }
 
@@ -235,10 +245,20 @@ pub fn Show.press(edit self) {
   if @contest.is_between_rounds() { @phase = :drumroll }
 }
 
-pub fn Show.open_the_door(edit self) {
-  claim @phase == if old @phase == :drumroll { Phase.result } else { old @phase }
+// Takes the drumroll on to `ms` after the round's end, and brings up the result if that's due.
+pub fn Show.drum_until(edit self, ms: Int) {
+  claim if old @phase == :drumroll and @round() is some(round) {
+    length = if round.outcome?.choice == round.stage.pick { 1500 } else { 3000 }
+    @drumroll_clock == max(old @drumroll_clock, ms)
+      and @phase == if @drumroll_clock >= length { Phase.result } else { Phase.drumroll }
+  } else {
+    identical(self, old self)
+  }
 
-  if @phase == :drumroll { @phase = :result }
+  if @phase != :drumroll { return }
+  length_ms = drumroll.length_ms(@round() else panic("a drumroll follows a round"))
+  @drumroll_clock = max(@drumroll_clock, ms)
+  if @drumroll_clock >= length_ms { @phase = :result }
 }
 
 // Until the summary, the only replay is of the round that has just been played.
