@@ -1,5 +1,7 @@
 import test_tabs { BrowserTab, css, wait }
-import ./helpers { doors_with, start_match, start_practice, start_round, text_of, wait_until }
+import ./helpers {
+  doors_with, host_does, host_door, start_match, start_practice, start_round, text_of, wait_until,
+}
 import ./rules/hosts { Host }
 
 with test_tabs
@@ -42,5 +44,41 @@ test "a drumroll keeps time behind the help, after P, and in a hidden tab" {
   wait(2900ms)
   expect doors_with(tab, "winner") == []
   wait(200ms)
-  expect doors_with(tab, "winner") == [5]
+  expect doors_with(tab, "winner") == [5] and host_door(tab) == 7
+}
+
+fn host_place(tab: BrowserTab) -> Text? { tab.attribute(css(".host"), "transform") }
+
+test "after a switch, the host walks to the first pick, and cheers or shrugs there" {
+  (choice, gesture) = each((5, "cheer"), (4, "shrug"))
+  tab = start_round(12)
+  wait_until(() => doors_with(tab, "lit") == [choice])
+  (place, door) = (host_place(tab), host_door(tab))
+  tab.press("space")
+  expect host_place(tab) == place
+  wait(750ms)
+  expect host_does(tab, "walk") and door < host_door(tab) < 12
+  wait(750ms)
+  expect not host_does(tab, "walk") and host_door(tab) == 12
+  wait(1600ms)
+  expect host_does(tab, gesture) and host_door(tab) == 12
+}
+
+test "after a stay or a timeout, the host stands still, and nothing opens until the result at 1.5 s" {
+  set_time_limit(120s)
+  tab = start_round(7)
+  words = each("You stay with door 7…", "Time's up! You keep door 7…")
+  if words.starts_with("You") { press_on(tab, 7) }
+  wait_until(() => text_of(tab, ".controls h2") == words)
+  (place, open) = (host_place(tab), doors_with(tab, "open"))
+  always(
+    () => text_of(tab, ".controls h2") == words
+      and host_does(tab, "stand")
+      and host_place(tab) == place
+      and doors_with(tab, "open") == open,
+    () => wait(1400ms),
+  )
+
+  wait(200ms)
+  expect has_result(tab) and host_place(tab) == place
 }

@@ -14,11 +14,12 @@ import ./words { dollars, rough_dollars }
 pub view Floor() {
   live host = game.show.contest.host
   live round = game.round
+  live scene = @round.map(round => scene_of(round, game.phase, game.show.drumroll_clock))
   live hints = game.show.hints()
 
   <div class="proscenium" class.practice={game.is_practice}>
     <div class="boards">
-      <Theater host={@host} scene={@round.map(round => scene_of(round, game.phase)) else Scene {}}/>
+      <Theater host={@host} scene={@scene else Scene {}}/>
       if game.phase == :picking { <DoorButtons/> }
     </div>
     if @hints is some(hints) { <OddsRow reading={hints.reading} outcome={none}/> }

@@ -3,7 +3,7 @@ import router
 import ./frames { Ticker }
 import ./rules/contest { Mode }
 import ./rules/doors { Door, door_count }
-import ./rules/drumroll { roll_ms }
+import ./rules/drumroll { follows_a_switch, roll_ms }
 import ./rules/hosts { Host }
 import ./rules/show { Show }
 import ./saved
@@ -91,6 +91,7 @@ task pause_when_away {
   }
 }
 
+// Timers keep the drumroll on time, since a hidden tab gets no frames.
 task build_suspense {
   run while @phase == :drumroll
 
@@ -99,5 +100,17 @@ task build_suspense {
     await sleep(Duration.from_ms(roll_ms))
     played_ms += roll_ms
     @show.drum_until(played_ms)
+  }
+}
+
+// Frames fill in the first roll, so that the host is seen walking to the door that was given up.
+task walk_back {
+  run while @phase == :drumroll and not @is_second_roll and (@round.map(follows_a_switch) else false)
+
+  var ticker = Ticker(), walked_ms = 0
+  loop {
+    now = await Window.next_frame()
+    walked_ms += ticker.step(now, 1.0)
+    @show.drum_until(walked_ms)
   }
 }

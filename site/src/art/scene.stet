@@ -1,8 +1,9 @@
 // What to draw on the stage at one instant, in the drawing's own units.
-import ../rules/doors { Door }
+import ../rules/doors { Door, door_count }
+import ../rules/drumroll { roll_ms }
 import ../rules/round { Outcome, Round }
 import ../rules/show { Phase }
-import ../rules/stage { Stage, entrance_ms }
+import ../rules/stage { Stage, entrance_ms, stroll_ms }
 
 pub const width = 1200.0
 pub const door_spacing = 90.0
@@ -58,17 +59,16 @@ pub fn Scene.in_suspense(stage: Stage, clock: Int, choice: Door) -> Scene {
 }
 
 // The player opens their door, and if that's a goat's, the prize is shown too.
-pub fn Scene.revealed(stage: Stage, clock: Int, outcome: Outcome) -> Scene {
-  var scene = Scene.in_suspense(stage, clock, outcome.choice)
-  scene.opened.push(outcome.choice)
-  if not outcome.is_win() { scene.opened.push(outcome.prize_door) }
-  scene.prize_door = outcome.prize_door
-  scene.spotlight = outcome.prize_door
-  scene.pose.gesture = if outcome.is_win() { :cheer } else { :shrug }
-  scene
+pub fn Scene.revealed(take self, outcome: Outcome) -> Scene {
+  @opened.push(outcome.choice)
+  if not outcome.is_win() { @opened.push(outcome.prize_door) }
+  @prize_door = outcome.prize_door
+  @spotlight = outcome.prize_door
+  @pose.gesture = if outcome.is_win() { :cheer } else { :shrug }
+  self
 }
 
-pub fn scene_of(round: Round, phase: Phase) -> Scene {
+pub fn scene_of(round: Round, phase: Phase, drumroll_clock: Int) -> Scene {
   // Until the result, the only open doors are the host's goats, and the prize isn't in the scene.
   claim if phase != :result {
     result.opened == round.stage.opened and result.prize_door is none
@@ -88,11 +88,24 @@ pub fn scene_of(round: Round, phase: Phase) -> Scene {
     result.prize_door is some(door) and round.hides_prize_at(door) and result.opened.has(door)
   }
 
-  match round.outcome {
-    some(outcome) if phase == :result => Scene.revealed(round.stage, round.clock, outcome)
-    some(outcome) => Scene.in_suspense(round.stage, round.clock, outcome.choice)
-    none => Scene.during(round.stage, round.clock)
+  outcome = round.outcome else return Scene.during(round.stage, round.clock)
+  var scene = Scene.in_suspense(round.stage, round.clock, outcome.choice)
+  if drumroll.follows_a_switch(round) {
+    scene.pose = pose_going_back(scene.pose.x, round.stage.pick, drumroll_clock)
   }
+
+  if phase == :result { scene.revealed(outcome) } else { scene }
+}
+
+// The host strolls to the door, or hurries if he must, to be there when the first roll ends.
+fn pose_going_back(from: F64, door: Door, drumroll_clock: Int) -> Pose {
+  x = door_x(door)
+  distance = ((x - from).abs() / door_spacing).ceil().to_int_clamped(0, door_count)
+  walk_ms = min(stroll_ms(distance), roll_ms)
+  if distance == 0 or drumroll_clock >= walk_ms { return Pose { x } }
+
+  progress = F64(drumroll_clock) / F64(walk_ms)
+  Pose { x: from + (x - from) * progress, gesture: :walk, turn: if x < from { -1 } else { 1 } }
 }
 
 fn pose_during(stage: Stage, clock: Int) -> Pose {

@@ -20,7 +20,7 @@ pub view Booth(round: Round, outcome: Outcome) {
   live head = playhead(@replay.length)
   live reading = @replay.reading_at(@head.at)
   live scene = if @head.at == @replay.length {
-    Scene.revealed(@reading.stage, @head.at, outcome)
+    Scene.in_suspense(@reading.stage, @head.at, outcome.choice).revealed(outcome)
   } else {
     Scene.during(@reading.stage, @head.at)
   }

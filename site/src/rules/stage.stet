@@ -79,12 +79,17 @@ fn next_lit(opened: [Door], from: Door) -> Door {
     else panic("the player's door is always closed")
 }
 
+// How long the host takes to walk a number of doors along the row, when he isn't in a hurry.
+pub fn stroll_ms(distance: Int) -> Int {
+  first_stride_ms + further_stride_ms * max(distance - 1, 0)
+}
+
 // How long the current move takes. That never depends on anything hidden.
 pub fn Stage.move_ms(self) -> Int {
   match @move {
     :walk => {
       from = @came_from else return entrance_ms
-      first_stride_ms + further_stride_ms * max(doors.distance(from, @host) - 1, 0)
+      stroll_ms(doors.distance(from, @host))
     }
     :pause => 900
     :linger => 1000
