@@ -68,10 +68,14 @@ view Buzzer(round: Round) {
 
 view Drumroll(outcome: Outcome) {
   <h2 role="status">
-    match outcome.ending {
-      :switched => "You switch to door {outcome.choice}…"
-      :stayed => "You stay with door {outcome.choice}…"
-      :timed_out => "Time's up! You keep door {outcome.choice}…"
+    if game.thrown_open is some(door) {
+      "{game.show.contest.host.first_name} opens door {door}, which you gave up…"
+    } else {
+      match outcome.ending {
+        :switched => "You switch to door {outcome.choice}…"
+        :stayed => "You stay with door {outcome.choice}…"
+        :timed_out => "Time's up! You keep door {outcome.choice}…"
+      }
     }
   </h2>
 }

@@ -3,7 +3,7 @@ import router
 import ./frames { Ticker }
 import ./rules/contest { Mode }
 import ./rules/doors { Door, door_count }
-import ./rules/drumroll { follows_a_switch, roll_ms }
+import ./rules/drumroll { door_thrown_open, follows_a_switch, roll_ms }
 import ./rules/hosts { Host }
 import ./rules/show { Show }
 import ./saved
@@ -22,8 +22,14 @@ pub live winnings = @show.winnings()
 pub live is_practice = @show.is_practice()
 pub live is_under_way = @show.is_under_way()
 pub live is_running = @phase == :playing and not @is_paused
-pub live is_second_roll = @phase == :drumroll and @show.drumroll_clock >= roll_ms
 pub live move_on_label = if @show.contest.is_over() { "Final score" } else { "Next round" }
+
+pub live is_second_roll = @phase == :drumroll and @show.drumroll_clock >= roll_ms
+pub live thrown_open = if @is_second_roll and @round is some(round) {
+  door_thrown_open(round, @show.drumroll_clock)
+} else {
+  none
+}
 
 pub fn start(host: Host, mode: Mode) { @show.start(host, mode, Random.below(Int.max_value())) }
 
@@ -105,7 +111,9 @@ task build_suspense {
 
 // Frames fill in the first roll, so that the host is seen walking to the door that was given up.
 task walk_back {
-  run while @phase == :drumroll and not @is_second_roll and (@round.map(follows_a_switch) else false)
+  run while @phase == :drumroll
+    and not @is_second_roll
+    and (@round.map(follows_a_switch) else false)
 
   var ticker = Ticker(), walked_ms = 0
   loop {

@@ -31,6 +31,12 @@ task follow_host {
   if game.round is some(round) { play(tunes.for_move(round.stage.move)) }
 }
 
+task follow_door_thrown_open {
+  run while game.thrown_open is not none
+
+  play(tunes.for_move(:open))
+}
+
 task follow_ending {
   restart on game.phase, game.is_second_roll
 

@@ -69,9 +69,18 @@ pub fn Scene.revealed(take self, outcome: Outcome) -> Scene {
 }
 
 pub fn scene_of(round: Round, phase: Phase, drumroll_clock: Int) -> Scene {
-  // Until the result, the only open doors are the host's goats, and the prize isn't in the scene.
+  spec thrown_open = drumroll.door_thrown_open(round, drumroll_clock)
+
+  // Until the result, the only open doors are the host's, and the prize isn't in the scene.
   claim if phase != :result {
-    result.opened == round.stage.opened and result.prize_door is none
+    result.prize_door is none
+      and result.opened
+        == if thrown_open is some(door) { round.stage.opened + [door] } else { round.stage.opened }
+  }
+
+  // He's at the door that he throws open, and it stays open through the result.
+  claim if thrown_open is some(door) {
+    result.opened.has(door) and identical(result.pose.x, door_x(door))
   }
 
   claim if phase != :result {
@@ -92,6 +101,11 @@ pub fn scene_of(round: Round, phase: Phase, drumroll_clock: Int) -> Scene {
   var scene = Scene.in_suspense(round.stage, round.clock, outcome.choice)
   if drumroll.follows_a_switch(round) {
     scene.pose = pose_going_back(scene.pose.x, round.stage.pick, drumroll_clock)
+  }
+
+  if drumroll.door_thrown_open(round, drumroll_clock) is some(door) {
+    scene.opened.push(door)
+    scene.pose.gesture = :present
   }
 
   if phase == :result { scene.revealed(outcome) } else { scene }
