@@ -245,3 +245,51 @@ test "once the host has opened the door, Space does nothing, and leaving keeps t
   wait(2s)
   expect tab.texts(css(".best"))[0] == "Best $12,000"
 }
+
+fn is_in_window(tab: BrowserTab, selector: Str, width: Int, height: Int) -> Bool {
+  box = tab.bounding_box(css(selector))
+  0.0 <= box.x <= F64(width) - box.width and 0.0 <= box.y <= F64(height) - box.height
+}
+
+// `point_at` fails if anything lies over its target at that point.
+fn expect_uncovered(tab: BrowserTab, selector: Str, across: F64, down: F64) {
+  box = tab.bounding_box(css(selector))
+  tab.point_at(css(selector), across * box.width, down * box.height)
+}
+
+// After this many other deals, the prize is behind door 1, and Monty pauses there.
+const deals_before_true_pause = 12
+
+test "on a phone, the host hurries the length of the row, and he and his words show whole" {
+  set_time_limit(120s)
+  tab = montys_round(deals_before_true_pause, 12)
+  tab.resize(360, 640)
+  wait(1500ms)
+  expect host_does(tab, "ponder") and host_door(tab) == 1
+  tab.click("Switch to door 1")
+  wait(750ms)
+  expect host_does(tab, "walk") and 1 < host_door(tab) < 12
+  wait(1250ms)
+  expect host_door(tab) == 12 and doors_with(tab, "open") == [12]
+  expect words(tab) == "Monty opens door 12, which you gave up…"
+  expect is_in_window(tab, ".host", 360, 640) and is_in_window(tab, ".controls h2", 360, 640)
+
+  // His raised elbow, and then the hand that cheers, reach as far as the curtain.
+  expect_uncovered(tab, ".host g + .sleeve", 0.99, 0.6)
+  wait(1100ms)
+  expect words(tab) == "You win $12,000!"
+  expect_uncovered(tab, ".host .sleeve + .skin", 0.8, 0.5)
+}
+
+test "the longest words about the door that was given up show whole in a practice" {
+  set_time_limit(120s)
+  tab = start_practice(:stranger)
+  tab.click("Pick door 12")
+  press_on(tab, 1)
+  wait(2s)
+  expect words(tab) == "The Stranger opens door 12, which you gave up…"
+  for (width, height) in [(360, 640), (844, 390), (1280, 720)] {
+    tab.resize(width, height)
+    expect [".theater", ".controls h2"].all(part => is_in_window(tab, part, width, height))
+  }
+}

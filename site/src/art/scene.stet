@@ -22,6 +22,8 @@ pub data Pose {
 
 pub data Scene {
   pose: Pose = Pose {},
+  // The host comes on from behind the curtains, but they mustn't hide his part in the drumroll.
+  is_host_in_front: Bool = false,
   opened: List<Door> = [],
   // The player's door.
   held: Door? = none,
@@ -101,6 +103,7 @@ pub fn scene_of(round: Round, phase: Phase, drumroll_clock: Int) -> Scene {
   var scene = Scene.in_suspense(round.stage, round.clock, outcome.choice)
   if drumroll.follows_a_switch(round) {
     scene.pose = pose_going_back(scene.pose.x, round.stage.pick, drumroll_clock)
+    scene.is_host_in_front = true
   }
 
   if drumroll.door_thrown_open(round, drumroll_clock) is some(door) {

@@ -18,8 +18,9 @@ pub view Theater(host: Host, scene: Scene) {
     <Backdrop/>
     if scene.spotlight is some(lit) { <Spotlight x={door_x(lit)}/> }
     for door in all_doors { <Doorway door={door} scene={scene}/> }
+    if scene.is_host_in_front { <Curtains/> }
     <Figure host={host} pose={scene.pose}/>
-    <Curtains/>
+    if not scene.is_host_in_front { <Curtains/> }
     if scene.prize_door is some(door) and scene.held == door { <Confetti door={door}/> }
     // The tag comes last, so that nothing can hide it.
     if scene.held is some(door) { <Tag door={door}/> }
