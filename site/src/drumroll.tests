@@ -293,3 +293,12 @@ test "the longest words about the door that was given up show whole in a practic
     expect [".theater", ".controls h2"].all(part => is_in_window(tab, part, width, height))
   }
 }
+
+test "the help tells of the door that was given up" {
+  tab = open_game()
+  tab.click("How to play")
+  expect tab.has_text(
+    css("dialog"),
+    "opens the door that you gave up, unless the prize is behind it",
+  )
+}

@@ -32,7 +32,9 @@ pub view Help() {
         <li>
           <strong>"Press once."</strong>
           " That takes the door in the spotlight, which may be your own, and ends the round. "
-          "Every goat shrinks the prize, so don't wait to be certain."
+          "Every goat shrinks the prize, so don't wait to be certain. "
+          "If you switch, he first opens the door that you gave up, unless the prize is behind it. "
+          "That's only for show, and costs you nothing."
         </li>
         <li>
           <strong>"Study the replay."</strong>
