@@ -1,5 +1,7 @@
 import test_tabs { BrowserTab, css, wait }
-import ./helpers { doors_with, start_practice, start_round, switch_to, text_of, wait_for_result }
+import ./helpers {
+  doors_with, open_game, pass_over_deals, start_round, switch_to, text_of, wait_for_result,
+}
 import ./rules/hosts { Host }
 
 with test_tabs
@@ -11,12 +13,10 @@ const deals_before_goat = 7
 
 // Picks door 7, and pauses before the host has come on.
 fn paused_practice(host: Host, deals_before: Int) -> BrowserTab {
-  tab = start_practice(host)
-  for _ in 0..deals_before {
-    tab.click("Back to the hosts")
-    tab.click("Practice with {host.first_name}")
-  }
-
+  tab = open_game()
+  tab.click(host.full_name)
+  pass_over_deals(tab, host, deals_before)
+  tab.click("Practice with {host.first_name}")
   tab.click("Pick door 7")
   tab.click("Pause")
   tab
