@@ -100,7 +100,8 @@ The rules are in site/src/rules, which has no vars or views.
 *The prize and the switch*
 
 - The prize never moves. All five are placed when the match begins, before any pick.
-- The host never opens the prize's door or the player's, and no door is opened twice.
+- The host never opens the prize's door or the one that the player holds, even in the drumroll, and
+  no door is opened twice.
 - The spotlight is always on a closed door, and skips none. Once it's on, a press takes that door.
 - There's one switch, since nothing changes a round that's over.
 - A round that times out keeps the first pick, and times out only after the whole of the last call.
@@ -108,6 +109,14 @@ The rules are in site/src/rules, which has no vars or views.
   and the total is the sum of the rounds, without the one whose drumroll is playing.
 - Until the result, the scene that the stage is drawn from has no prize in it. Each of the host's
   moves has a gesture of its own there.
+
+*The drumroll*
+
+- Nothing in it changes the match. So the winnings, the prize's value, and the footage that the
+  odds, marks, replay and summary come from, all stay as they were when the round ended.
+- The result comes when its clock reaches 3 seconds after a switch, and 1.5 otherwise.
+- From 1.5 seconds on its clock, the host opens the first pick if that was given up and hides a goat.
+  He opens nothing else. In the scene he's at that door, and it stays open through the result.
 
 *The host*
 
@@ -178,6 +187,8 @@ clock is negative, wherever the compiler hasn't proved it.
   for the Stranger as he's unmasked.
 - A reason's two figures, which are compared with sums done by hand and, through whole rounds, with
   the swing that they explain. That a practice's clue is the one that its replay gives.
+- That the drumroll's clock keeps real time, at either pace. The host's walk back and the words, and
+  that the door he opens then shows in no odds, mark, replay or summary.
 - Which of the host's moves count as clues. That a step needs a pause, and leaves the show paused.
 - That a practice's stage, odds, clue and button show together at 360 by 640, 844 by 390 and 1280 by
   720, and that the button stays put through a whole round.
@@ -201,7 +212,7 @@ The sound is played in a test, but nobody has listened to it.
 
 | In site/src | |
 |-|-|
-| rules/ | The stage, habits, round, match and order of screens, and the odds, hints and scorecard |
+| rules/ | The stage, habits, round, drumroll, match and order of screens, and the odds, hints and scorecard |
 | game.stet | The show in progress, and its clock |
 | art/ | The SVG of the set, the doors and the hosts |
 | replay/ | The replay and its two graphs |
