@@ -25,6 +25,7 @@ pub live is_running = @phase == :playing and not @is_paused
 pub live move_on_label = if @show.contest.is_over() { "Final score" } else { "Next round" }
 
 pub live is_second_roll = @phase == :drumroll and @show.drumroll_clock >= roll_ms
+
 pub live thrown_open = if @is_second_roll and @round is some(round) {
   door_thrown_open(round, @show.drumroll_clock)
 } else {
