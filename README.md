@@ -93,7 +93,8 @@ the show to the host's next clue and stays paused, until his last goat is out. T
 
 ## The rules that it keeps
 
-The rules are in site/src/rules, which has no vars or views.
+The rules are in site/src/rules, which has no vars or views. Below, the *scene* is the description
+that the stage is drawn from, and the *footage* is a round's record of what the player could see.
 
 **Proved,** for every host, seed and timing:
 
@@ -102,28 +103,30 @@ The rules are in site/src/rules, which has no vars or views.
 - The prize never moves. All five are placed when the match begins, before any pick.
 - The host never opens the prize's door or the one that the player holds, even in the drumroll, and
   no door is opened twice.
-- The spotlight is always on a closed door, and skips none. Once it's on, a press takes that door.
+- While a round is in play, the spotlight is on a closed door, and skips none. Once it has come on,
+  a press takes the lit door.
 - There's one switch, since nothing changes a round that's over.
-- A round that times out keeps the first pick, and times out only after the whole of the last call.
-- The prize shrinks with every reveal. Its door pays its value at the end, other doors pay nothing,
-  and the total is the sum of the rounds, without the one whose drumroll is playing.
-- Until the result, the scene that the stage is drawn from has no prize in it. Each of the host's
-  moves has a gesture of its own there.
+- A round times out only after the whole of the last call, which is the wait after the last goat.
+  The player then keeps their first pick.
+- The prize shrinks with every reveal. Its door pays what it's worth when the round ends, and other
+  doors pay nothing. The total is the sum of the rounds, and a round counts once its result is shown.
+- The scene doesn't show the prize until the result. The drumroll can still give it away, when the
+  host leaves shut the door that you gave up.
 
 *The drumroll*
 
 - Nothing in it changes the match. So the winnings, the prize's value, and the footage that the
   odds, marks, replay and summary come from, all stay as they were when the round ended.
-- The result comes when its clock reaches 3 seconds after a switch, and 1.5 otherwise.
-- From 1.5 seconds on its clock, the host opens the first pick if that was given up and hides a goat.
-  He opens nothing else. In the scene he's at that door, and it stays open through the result.
+- By its own clock, it lasts 3 seconds after a switch, and 1.5 otherwise.
+- At 1.5 seconds, the host opens the door that you gave up, if it hides a goat, and no other. In the
+  scene he's at that door, and it stays open through the result.
 
 *The host*
 
-- A host keeps the same habits throughout a match, and acts by them. Every move is the one that they
-  choose for the next roll of that round's dice, which were seeded before any pick.
-- The chances of his next moves add up to one, and each gets exactly its share of the rolls.
-- His pauses and glances lean the way that their words say, however many goats are out.
+- A host keeps the same habits throughout a match, and acts by them. They give each move a chance,
+  and a roll of the dice picks one. Each round's dice are seeded before any pick.
+- Those chances add up to one, and each move gets exactly its share of the possible rolls.
+- His pauses and glances lean the way that his habits say, however late in a round.
 - No tell is a sure thing: whatever he does, short of opening a door, he might do wherever the
   prize is. When he moves depends only on what could be seen.
 - The habits that a match lists are the ones that he has. In a real match, the Stranger's are listed
@@ -132,8 +135,8 @@ The rules are in site/src/rules, which has no vars or views.
 *The odds*
 
 - The footage is what happened on the stage, in order, with nothing added or left out.
-- The replay's odds have no hindsight. They start even, and each moment's come by Bayes' formula
-  from the moment before, the next shot of the footage and the habits of that match's host.
+- The replay's odds have no hindsight. They start even, and change only when the host moves. Bayes'
+  formula then updates them from the footage so far and that host's habits.
 - Each line of the summary has its own round's doors, prize, winnings and last odds.
 - The verdict on a choice is withheld in a real match against the Stranger, and in no other. So are
   the clues' reasons, until that match's summary has been shown.
@@ -144,34 +147,41 @@ The rules are in site/src/rules, which has no vars or views.
 - It's one match from the first pick to the summary. While the page stays open, a real one whose
   summary hasn't been shown is left only after a yes in a dialog. A match that has been left
   can't be taken up again.
-- The match after a summary keeps the host, and every match that's played, in practice or for real,
-  is dealt from a new random number.
+- Playing again from a summary keeps the host.
+- A new random number is drawn for every match, in practice or for real. That the match's prizes and
+  dice come from that number is only tested.
 
 *Practice*
 
-- A match is practice or real from start to end. A score is saved only for a real match that's over.
+- A match is practice or real from start to end.
+- Only the total of a finished real match is ever offered as a best. That it's then saved, under the
+  right host, and never in place of a better one, is only tested.
 - The stage is given odds in a practice, from the pick through the result, and never in a real match.
 - Those odds are the ones that the round's replay gives for that moment, whatever happens later.
-- There's a price just while a press would count: the lit door's odds times the prize.
-- A step is possible only in a practice round with a goat still to come. It stops at the moment of
+- From when the spotlight comes on until the round ends, and at no other time, the lit door has a
+  price: its odds times the prize.
+- "Next clue" works only in a practice round with a goat still to come. It stops at the moment of
   the host's next clue, and never ends the round.
 - At any time in a round, the host and the spotlight have done the same things, whether that time
   was stepped through or watched.
 
 **Where the proofs stop:**
 
-- No claim says what a view draws, or which step a button calls. That's only tested.
-- The match's rules are proved of each step of a `Show`. That game.stet keeps one `Show`, and never
-  puts another in its place, is only tested.
+- No claim says what the screen draws, how a habit is worded, or what a button or key does. That's
+  only tested, and so is the scene's showing each of the host's moves with its own gesture.
+- The proofs take the prize's amounts, the spotlight's pace and the last call's six seconds from the
+  code. That those figures are right is only tested.
+- The match's rules are proved of every change to the show in progress. That the page never swaps
+  that show for another is only tested.
 - The odds are proved to follow the formula in floating point, with no bound on its rounding.
 - Nothing is proved about how random the dice are, or how a match's prizes and seeds are drawn.
 - A claim says nothing of a call that panics or never ends. Those in app.stet, about the dialog and
   the random number, also rely on Stet's experimental model of a page.
 
 **Kept by the compiler:** no screen can read the prize's door until the round is over, or play a
-copy of the round to find it. By package.stet, only game.stet and the lobby's rehearsal can start a
-match or move one on, only a match can make a round, and only a round can make a replay. Only
-the booth, the scorecard and a practice's hints can ask for one.
+copy of the round to find it. By package.stet, only game.stet and the lobby's rehearsal can run a
+round, only a match can make one, and only a round can make a replay. Only the replay's screen, the
+summary's table and a practice's hints can ask for a replay.
 
 **Checked at run time:** the range of a door, a roll or a count of goats, and that no step of the
 clock is negative, wherever the compiler hasn't proved it.
@@ -203,8 +213,9 @@ clock is negative, wherever the compiler hasn't proved it.
 - That a double click or tap does only what its button says.
 - That every mark can be seen, and so can the whole YOURS tag and the point of a glance's arrow.
   Nothing in a dialog overlaps.
-- The host's route, the verdicts, commentary, marks and graphs, the controls, the saved scores and
-  the fit on a phone.
+- That a real match's stage and button show together at 360 by 640 and 844 by 390. In some shorter
+  windows they don't, as REVIEWS.md tells.
+- The host's route, the verdicts, commentary, marks and graphs, and the controls.
 
 The sound is played in a test, but nobody has listened to it.
 
