@@ -1,5 +1,5 @@
 import test_tabs { BrowserTab, css, open_blank_tab, wait }
-import ./helpers { doors_with, text_of, wait_until }
+import ./helpers { doors_with, text_of, wait_for_result, wait_until }
 
 with test_tabs
 
@@ -67,4 +67,90 @@ test "on the smallest phones, a practice's odds and clue show with the doors and
   tab.tap("Pause")
   expect text_of(tab, ".controls button") == "Resume|Next clue"
   expect screen.shows(tab, parts) and stage_top(tab) == top
+}
+
+// These are the least and the most of each layout's widths and heights, and some between.
+const widths = [360, 567, 568, 640, 641, 780, 900, 901, 1920]
+const heights = [320, 480, 481, 550, 639, 640, 720]
+
+fn Screen.is_big_enough(self) -> Bool {
+  (@width >= 568 and @height >= 320) or (@width >= 360 and @height >= 550)
+}
+
+fn screens_that_hide(tab: BrowserTab, parts: Str) -> List<Screen> {
+  screens = widths.flat_map(width => heights.map(height => Screen { width, height }))
+  screens.filter(screen => screen.is_big_enough()).filter(screen => {
+    tab.resize(screen.width, screen.height)
+    not screen.shows(tab, parts) or tab.overflows_horizontally(css("html"))
+  })
+}
+
+// The Stranger's name and doors with two digits make the longest words.
+test "in every window that's big enough, all that a round needs shows at each of its moments" {
+  set_time_limit(5m)
+  tab = open_on(Screen { width: 1280, height: 800 }, each(true, false))
+  (button, hints) = each(("Play against", ""), ("Practice with", ", .odds, .coaching"))
+  parts = "{real_parts}, header button{hints}"
+  tab.click("The Stranger")
+  tab.click("{button} The Stranger")
+  tab.click("Pick door 12")
+  wait(2s)
+  expect screens_that_hide(tab, parts) == []
+  tab.press("p")
+  expect screens_that_hide(tab, parts) == []
+  tab.press("p")
+  wait_until(() => doors_with(tab, "lit") == [11])
+  tab.press("space")
+  wait(2s)
+  expect text_of(tab, ".controls h2") == "The Stranger opens door 12, which you gave up…"
+  expect screens_that_hide(tab, parts) == []
+  wait(1100ms)
+  expect text_of(tab, ".controls h2") == "It's a goat."
+  expect screens_that_hide(tab, parts) == []
+}
+
+// No control is in sight in these windows, so whatever scrolled to one would show here.
+test "however small the window, the page holds still from the pick through the result" {
+  set_time_limit(5m)
+  (width, height, button) = each(
+    (320, 256, "Play against Monty"),
+    (320, 256, "Practice with Monty"),
+    (700, 170, "Play against Monty"),
+  )
+  screen = Screen { width, height }
+  tab = open_on(screen, false)
+  tab.click(button)
+  tab.click("Pick door 7")
+  top = stage_top(tab)
+  always(
+    () => stage_top(tab) == top,
+    () => {
+      wait(2s)
+      expect tab.is_focused(css(".buzzer"))
+      for keys in ["p", "? escape"] {
+        for key in keys.words() { tab.press(key) }
+
+        expect tab.is_focused("Resume")
+        tab.press("space")
+      }
+
+      tab.press("space")
+      wait_for_result(tab)
+    },
+  )
+
+  expect tab.is_focused("See the replay")
+  expect screen.shows(tab, ".doorway") and not screen.shows(tab, ".controls button")
+}
+
+test "a pick that's made with the doors scrolled away brings them back" {
+  set_time_limit(5m)
+  screen = Screen { width: 360, height: 550 }
+  tab = open_on(screen, false)
+  tab.click("Play against Monty")
+  tab.scroll_by(css(".controls"), 0.0, 300.0)
+  expect not screen.shows(tab, ".doorway")
+  tab.click("Pick for me")
+  wait(2s)
+  expect screen.shows(tab, real_parts)
 }
