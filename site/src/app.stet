@@ -28,6 +28,7 @@ task show_the_stage {
   restart on game.phase
 
   if game.phase is :picking | :replay | :summary { Window.scroll_into_view("top") }
+  if game.phase == :playing { Window.scroll_into_view("stage") }
 }
 
 view Page() {

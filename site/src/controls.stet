@@ -1,8 +1,12 @@
 // The middle of the console: what the player is asked to do next.
+import browser
 import ./clicks
 import ./game
 import ./rules/round { Outcome, Round }
 import ./words { dollars }
+
+// `autofocus` would scroll to the button, which in a small window takes the doors out of sight.
+fn focus_in_place(button: HTMLElement) { button.focus(prevent_scroll: true) }
 
 pub view Controls(round: Round?) {
   <section class="controls">
@@ -21,13 +25,13 @@ pub view Controls(round: Round?) {
 view Pick() {
   <h2>"{game.show.contest.host.first_name} is waiting"</h2>
   <p>"Any door will do for now. You'll get one switch."</p>
-  <button class="large" autofocus on.click={game.pick_at_random()}>"Pick for me"</button>
+  <button class="large" on.mount={focus_in_place(element)} on.click={game.pick_at_random()}>"Pick for me"</button>
 }
 
 view Paused() {
   <h2>"Paused"</h2>
   <div class="row">
-    <button class="primary large" autofocus on.click={game.toggle_pause()}>"Resume"</button>
+    <button class="primary large" on.mount={focus_in_place(element)} on.click={game.toggle_pause()}>"Resume"</button>
     if game.is_practice {
       <button class="large" disabled={not game.show.can_step()} on.click={game.step()}>
         "Next clue"
@@ -39,12 +43,14 @@ view Paused() {
 view Buzzer(round: Round) {
   live lit = round.stage.spotlight
 
+  // The key draws it afresh as the spotlight comes on, when it can take the focus.
   // A press counts as the finger comes down. The click is for keyboards and screen readers.
   <button
     class="plain buzzer"
     class.stay={@lit == round.stage.pick}
     disabled={not round.can_press()}
-    autofocus={round.can_press()}
+    key={round.can_press()}
+    on.mount={focus_in_place(element)}
     on.pointerdown={if event.button == 0 and not clicks.may_be_second_half(event) { game.press() }}
     on.click={game.press()}
   >
@@ -91,7 +97,7 @@ view Result(outcome: Outcome) {
     }
   </div>
   <div class="row">
-    <button class="primary large" autofocus on.click={game.show_replay(game.round_number)}>
+    <button class="primary large" on.mount={focus_in_place(element)} on.click={game.show_replay(game.round_number)}>
       "See the replay"
     </button>
     <button class="large" on.click={game.move_on()}>{game.move_on_label}</button>

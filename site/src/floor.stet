@@ -18,7 +18,7 @@ pub view Floor() {
   live hints = game.show.hints()
 
   <div class="proscenium" class.practice={game.is_practice}>
-    <div class="boards">
+    <div id="stage" class="boards">
       <Theater host={@host} scene={@scene else Scene {}}/>
       if game.phase == :picking { <DoorButtons/> }
     </div>
