@@ -57,6 +57,15 @@ Where the brief was silent, these were decided for a real match. A practice diff
   by their odds just before the clue. In a real match, the Stranger's replays give no reasons until
   the summary has been shown, since they'd give him away.
 
+## The window
+
+In any window of at least **568 by 320, or 360 by 550,** the doors, host, marks and controls show
+together from your pick through the result, and so do a practice's odds and clue. The stage is drawn
+lower where that's needed. In a smaller window you scroll for yourself.
+
+In a window of any size, the page never moves the doors out of sight by itself during that time. If
+you've scrolled the stage away before you pick, the pick brings it back.
+
 ## The drumroll
 
 After a switch it lasts three seconds, at either pace, in a real match or a practice. The tag and the
@@ -200,8 +209,7 @@ clock is negative, wherever the compiler hasn't proved it.
 - That the drumroll's clock keeps real time, at either pace. The host's walk back and the words, and
   that the door he opens then shows in no odds, mark, replay or summary.
 - Which of the host's moves count as clues. That a step needs a pause, and leaves the show paused.
-- That a practice's stage, odds, clue and button show together at 360 by 640, 844 by 390 and 1280 by
-  720, and that the button stays put through a whole round.
+- That the button stays put through a whole practice round.
 - How strong each habit is, and that his choice of goat fits its words. That last is proved only for
   the end of a long pause. It also fades as he grows restless: each door that he leaves shut makes
   him likelier to open the next, and after 18 in a row, any goat will do.
@@ -213,8 +221,8 @@ clock is negative, wherever the compiler hasn't proved it.
 - That a double click or tap does only what its button says.
 - That every mark can be seen, and so can the whole YOURS tag and the point of a glance's arrow.
   Nothing in a dialog overlaps.
-- That a real match's stage and button show together at 360 by 640 and 844 by 390. In some shorter
-  windows they don't, as REVIEWS.md tells.
+- That a round fits the window, at the edges of every layout, by mouse and by touch, with text of the
+  usual size. That the page holds still in windows that are too small.
 - The host's route, the verdicts, commentary, marks and graphs, and the controls.
 
 The sound is played in a test, but nobody has listened to it.

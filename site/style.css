@@ -79,5 +79,8 @@ button.large { min-height: 2.7rem; padding-inline: 1.3rem; font-size: 1.05rem; f
 
 @media (max-width: 640px) {
   .studio { padding-inline: 0.5rem; }
-  h1 { font-size: 1.15rem; }
+}
+
+@media (max-height: 639px) {
+  .studio { gap: 0.3rem; padding-top: 0.3rem; }
 }

@@ -4,6 +4,7 @@
   place-content: center stretch;
   justify-items: center;
   min-height: var(--controls-height, 8rem);
+  max-height: 10.5rem;
   text-align: center;
 }
 h2 { font: 800 1.7rem/1.2 var(--font-heading); }
@@ -34,7 +35,14 @@ kbd { line-height: 1; }
 }
 .buzzer:disabled { background: var(--line); box-shadow: 0 0.45rem 0 var(--panel); cursor: default; }
 
+@media (max-height: 639px) {
+  .controls { gap: 0.3rem; }
+  h2 { font-size: 1.3rem; line-height: 1.1; }
+  p { font-size: 0.85rem; line-height: 1.15; }
+  button.large { padding-inline: 0.6rem; font-size: 0.95rem; }
+  .buzzer { font-size: 1.35rem; }
+}
+
 @media (max-height: 480px) {
-  .controls { min-height: 0; }
   .buzzer { height: 3rem; }
 }

@@ -25,13 +25,17 @@ pub view Controls(round: Round?) {
 view Pick() {
   <h2>"{game.show.contest.host.first_name} is waiting"</h2>
   <p>"Any door will do for now. You'll get one switch."</p>
-  <button class="large" on.mount={focus_in_place(element)} on.click={game.pick_at_random()}>"Pick for me"</button>
+  <button class="large" on.mount={focus_in_place(element)} on.click={game.pick_at_random()}>
+    "Pick for me"
+  </button>
 }
 
 view Paused() {
   <h2>"Paused"</h2>
   <div class="row">
-    <button class="primary large" on.mount={focus_in_place(element)} on.click={game.toggle_pause()}>"Resume"</button>
+    <button class="primary large" on.mount={focus_in_place(element)} on.click={game.toggle_pause()}>
+      "Resume"
+    </button>
     if game.is_practice {
       <button class="large" disabled={not game.show.can_step()} on.click={game.step()}>
         "Next clue"
@@ -97,7 +101,11 @@ view Result(outcome: Outcome) {
     }
   </div>
   <div class="row">
-    <button class="primary large" on.mount={focus_in_place(element)} on.click={game.show_replay(game.round_number)}>
+    <button
+      class="primary large"
+      on.mount={focus_in_place(element)}
+      on.click={game.show_replay(game.round_number)}
+    >
       "See the replay"
     </button>
     <button class="large" on.click={game.move_on()}>{game.move_on_label}</button>

@@ -14,6 +14,8 @@ pub const windows = [
   (901, 700),
   (1280, 800),
   (2560, 1440),
+  (360, 550),
+  (568, 550),
   (568, 320),
   (667, 375),
   (844, 390),

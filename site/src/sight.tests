@@ -42,8 +42,8 @@ test "on a phone on its side, the doors show with the controls from the pick thr
   tab.tap("Pause")
   expect tab.is_visible("Resume") and screen.shows(tab, real_parts)
   tab.tap("Resume")
-  wait_until(() => doors_with(tab, "lit") == [4])
-  tab.tap("Switch to door 4")
+  wait_until(() => doors_with(tab, "lit") == [6])
+  tab.tap("Switch to door 6")
   for _ in 0..3 {
     expect screen.shows(tab, real_parts)
     wait(1050ms)
@@ -93,7 +93,7 @@ test "in every window that's big enough, all that a round needs shows at each of
   parts = "{real_parts}, header button{hints}"
   tab.click("The Stranger")
   tab.click("{button} The Stranger")
-  tab.click("Pick door 12")
+  tab.click("Pick door 10")
   wait(2s)
   expect screens_that_hide(tab, parts) == []
   tab.press("p")
@@ -102,7 +102,7 @@ test "in every window that's big enough, all that a round needs shows at each of
   wait_until(() => doors_with(tab, "lit") == [11])
   tab.press("space")
   wait(2s)
-  expect text_of(tab, ".controls h2") == "The Stranger opens door 12, which you gave up…"
+  expect text_of(tab, ".controls h2") == "The Stranger opens door 10, which you gave up…"
   expect screens_that_hide(tab, parts) == []
   wait(1100ms)
   expect text_of(tab, ".controls h2") == "It's a goat."
