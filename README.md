@@ -32,10 +32,14 @@ Where the brief was silent, these were decided for a real match. A practice diff
 
 - A press ends the round, and locks in the prize at its present value. Your door then opens, and so
   does the prize's. The host opens neither, but after a switch he shows the goat that you gave up.
+- A press takes the door and the prize as they were when it came down, whatever you clicked before.
+  So a swipe that starts on the big button is a press. One that comes down before a door is lit takes
+  nothing, and nor does the second half of a double click or tap on Resume. That's a press within half
+  a second of the first, and within 8 pixels of it by mouse or 30 by finger.
 - The spotlight visits your own door too, and a press there stays with it.
 - The host stops when two doors are left. If you haven't pressed six seconds later, you keep yours.
 - While the host is walking, Space is the press, whichever button has the focus. So after a pause,
-  one Space resumes and a second one switches. A double click on Resume only resumes.
+  one Space resumes and a second one switches.
 - The replay names a better press than yours only if it was worth at least a dollar more.
 - The replay ends at your press, since you saw nothing after it. It colors the prize's ribbon in
   hindsight, but that plays no part in the odds.
@@ -218,7 +222,8 @@ clock is negative, wherever the compiler hasn't proved it.
 - That the best press in a replay is the best of all the moments in that round.
 - That the browser is told to ask before a reload just while there's a real match to lose, and that a
   player who stays has the same match to go on with.
-- That a double click or tap does only what its button says.
+- That a press counts as it comes down, by mouse, finger or key, and that a double click or tap does
+  only what its button says.
 - That every mark can be seen, and so can the whole YOURS tag and the point of a glance's arrow.
   Nothing in a dialog overlaps.
 - That a round fits the window, at the edges of every layout, by mouse and by touch, with text of the

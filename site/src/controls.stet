@@ -47,16 +47,20 @@ view Paused() {
 view Buzzer(round: Round) {
   live lit = round.stage.spotlight
 
-  // The key draws it afresh as the spotlight comes on, when it can take the focus.
-  // A press counts as the finger comes down. The click is for keyboards and screen readers.
+  // A press counts as it comes down, and never as it's let go. So the only clicks that count are
+  // those that no pointer made, which come from Enter or a screen reader. A release here isn't
+  // noted as half of a double click, so that an early press can't spoil the next one.
+  // `key` draws the button afresh as the spotlight comes on, when it can take the focus.
   <button
     class="plain buzzer"
     class.stay={@lit == round.stage.pick}
     disabled={not round.can_press()}
     key={round.can_press()}
     on.mount={focus_in_place(element)}
-    on.pointerdown={if event.button == 0 and not clicks.may_be_second_half(event) { game.press() }}
-    on.click={game.press()}
+    on.pointerdown={if event.button == 0 and not clicks.is_second_half(event) { game.press() }}
+    on.pointerup={event.stop_propagation()}
+    on.keydown={if event.key == " " and not event.repeat { game.press() }}
+    on.click={if event.click_count == 0 { game.press() }}
   >
     if not round.can_press() {
       "Here he comes…"

@@ -29,7 +29,7 @@ pub view Evidence(replay: Replay, outcome: Outcome, at: Int, on.seek: Int) {
 
   // A finger has to tap, since dragging one scrolls the page. The keyboard has the slider.
   fn drag_to(event: PointerEvent) {
-    if not event.touch and not clicks.may_be_second_half(event) { seek_to(event) }
+    if not event.touch and not clicks.is_second_half(event) { seek_to(event) }
   }
 
   <div
