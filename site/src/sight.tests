@@ -154,3 +154,24 @@ test "a pick that's made with the doors scrolled away brings them back" {
   wait(2s)
   expect screen.shows(tab, real_parts)
 }
+
+test "Space in the drumroll doesn't move the page, and then it opens the replay" {
+  set_time_limit(5m)
+  (width, height) = each((900, 600), (360, 640))
+  screen = Screen { width, height }
+  tab = open_on(screen, false)
+  tab.click("Play against Monty")
+  tab.click("Pick door 7")
+  top = stage_top(tab)
+  wait(2s)
+  for _ in 0..3 {
+    tab.press("space")
+    wait(990ms)
+    expect stage_top(tab) == top and not tab.is_visible("See the replay")
+  }
+
+  wait(40ms)
+  expect stage_top(tab) == top and screen.shows(tab, real_parts)
+  tab.press("space")
+  expect tab.count(css(".booth")) == 1
+}
