@@ -1,5 +1,5 @@
 import test_tabs { BrowserTab, css, open_blank_tab, wait }
-import ./helpers { doors_with, text_of, wait_for_result, wait_until }
+import ./helpers { doors_with, start_round, text_of, wait_for_result, wait_until }
 
 with test_tabs
 
@@ -174,4 +174,51 @@ test "Space in the drumroll doesn't move the page, and then it opens the replay"
   expect stage_top(tab) == top and screen.shows(tab, real_parts)
   tab.press("space")
   expect tab.count(css(".booth")) == 1
+}
+
+// The page is scrolled a little, so that it could move either way.
+test "from the pick until the result, Space never scrolls, wherever the focus is" {
+  set_time_limit(5m)
+  tab = open_on(Screen { width: 900, height: 600 }, false)
+  tab.click("Practice with Monty")
+  tab.click("Pick door 7")
+  tab.scroll_by(css(".theater"), 0.0, 20.0)
+  top = stage_top(tab)
+  match each("entrance", "walk", "pause", "last clue", "drumroll", "help") {
+    "entrance" => {}
+    "walk" => {
+      wait(2s)
+      tab.click(css(".notes"))
+    }
+    "pause" => {
+      tab.press("p")
+      tab.click(css(".notes"))
+    }
+    "last clue" => {
+      tab.press("p")
+      while tab.is_enabled("Next clue") { tab.click("Next clue") }
+    }
+    "drumroll" => {
+      wait(2s)
+      tab.click(css(".buzzer"))
+    }
+    else => {
+      tab.press("?")
+      tab.click(css("dialog h2"))
+    }
+  }
+
+  for key in ["shift+space", "space", "space", "space"] {
+    tab.press(key)
+    wait(300ms)
+    expect stage_top(tab) == top
+  }
+}
+
+test "in the drumroll and in a pause, Space still works the button that has the focus" {
+  tab = start_round(7)
+  wait(2s)
+  tab.press(each("space", "p"))
+  tab.press_in("How to play", "space")
+  expect tab.is_visible("Got it")
 }
