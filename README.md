@@ -39,7 +39,7 @@ Where the brief was silent, these were decided for a real match. A practice diff
 - The spotlight visits your own door too, and a press there stays with it.
 - The host stops when two doors are left. If you haven't pressed six seconds later, you keep yours.
 - While the host is walking, Space is the press, whichever button has the focus. So after a pause,
-  one Space resumes and a second one switches.
+  one Space resumes and a second one switches. From your pick until the result, it never scrolls.
 - The replay names a better press than yours only if it was worth at least a dollar more.
 - The replay ends at your press, since you saw nothing after it. It colors the prize's ribbon in
   hindsight, but that plays no part in the odds.
@@ -227,7 +227,7 @@ clock is negative, wherever the compiler hasn't proved it.
 - That every mark can be seen, and so can the whole YOURS tag and the point of a glance's arrow.
   Nothing in a dialog overlaps.
 - That a round fits the window, at the edges of every layout, by mouse and by touch, with text of the
-  usual size. That the page holds still in windows that are too small.
+  usual size. That the page holds still in windows that are too small, and under Space.
 - The host's route, the verdicts, commentary, marks and graphs, and the controls.
 
 The sound is played in a test, but nobody has listened to it.

@@ -44,6 +44,13 @@ view Paused() {
   </div>
 }
 
+// Space with another key down is no shortcut, and the browser would make it a click on release.
+fn press_on_space(event: KeyEvent) {
+  if event.key != " " { return }
+  event.prevent_default()
+  if not (event.repeat or event.alt or event.meta) { game.press() }
+}
+
 view Buzzer(round: Round) {
   live lit = round.stage.spotlight
 
@@ -59,7 +66,7 @@ view Buzzer(round: Round) {
     on.mount={focus_in_place(element)}
     on.pointerdown={if event.button == 0 and not clicks.is_second_half(event) { game.press() }}
     on.pointerup={event.stop_propagation()}
-    on.keydown={if event.key == " " and not event.repeat { game.press() }}
+    on.keydown={press_on_space(event)}
     on.click={if event.click_count == 0 { game.press() }}
   >
     if not round.can_press() {

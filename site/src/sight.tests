@@ -180,11 +180,11 @@ test "Space in the drumroll doesn't move the page, and then it opens the replay"
 test "from the pick until the result, Space never scrolls, wherever the focus is" {
   set_time_limit(5m)
   tab = open_on(Screen { width: 900, height: 600 }, false)
-  tab.click("Practice with Monty")
+  moment = each("entrance", "walk", "pause", "last clue", "drumroll", "help", "question")
+  tab.click(if moment == "question" { "Play against Monty" } else { "Practice with Monty" })
   tab.click("Pick door 7")
-  tab.scroll_by(css(".theater"), 0.0, 20.0)
-  top = stage_top(tab)
-  match each("entrance", "walk", "pause", "last clue", "drumroll", "help") {
+  tab.scroll_by(css(".theater"), 0.0, 5.0)
+  match moment {
     "entrance" => {}
     "walk" => {
       wait(2s)
@@ -203,11 +203,12 @@ test "from the pick until the result, Space never scrolls, wherever the focus is
       tab.click(css(".buzzer"))
     }
     else => {
-      tab.press("?")
+      tab.press_in(if moment == "help" { "How to play" } else { "Back to the hosts" }, "enter")
       tab.click(css("dialog h2"))
     }
   }
 
+  top = stage_top(tab)
   for key in ["shift+space", "space", "space", "space"] {
     tab.press(key)
     wait(300ms)
