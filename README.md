@@ -5,7 +5,7 @@ along the row opening goats. He can't help giving things away. You get one switc
 shrinks the prize.
 
     stet run --watch    # serves it at http://127.0.0.1:8080
-    stet test           # runs the tests, some of them in Chromium
+    stet test           # runs the tests, some of them in Chromium (--scripts adds test/)
     stet prove          # proves the rules below
     stet release        # writes the site to site/dist
 
@@ -69,6 +69,9 @@ lower where that's needed. In a smaller window you scroll for yourself.
 
 In a window of any size, the page never moves the doors out of sight by itself during that time. If
 you've scrolled the stage away before you pick, the pick brings it back.
+
+In high contrast (forced colors), the stage, odds, marks, ladder and graphs keep their own colors, on
+their own dark ground, and so do their legends. The rest of the page takes your theme's.
 
 ## The drumroll
 
@@ -228,6 +231,8 @@ clock is negative, wherever the compiler hasn't proved it.
   Nothing in a dialog overlaps.
 - That a round fits the window, at the edges of every layout, by mouse and by touch, with text of the
   usual size. That the page holds still in windows that are too small, and under Space.
+- That the marks, ladder and graphs look the same in high contrast, light or dark, as Chromium
+  emulates it. A page test can't turn that on, so test/high_contrast.mjs does.
 - The host's route, the verdicts, commentary, marks and graphs, and the controls.
 
 The sound is played in a test, but nobody has listened to it.

@@ -60,7 +60,8 @@ h1, h2:where(:not([role="alertdialog"] *)), h3, hgroup p { margin: 0; }
 h1 { color: var(--gold); font-size: 1.6rem; font-style: italic; font-weight: 800; }
 h2 { font-size: 1.2rem; }
 
-.proscenium { overflow: hidden; border-radius: var(--radius); }
+/* The stage and all that's drawn under it are one picture, which keeps its colors in high contrast. */
+.proscenium { overflow: hidden; border-radius: var(--radius); forced-color-adjust: none; }
 .panel {
   padding: 0.9rem 1rem;
   border: 1px solid var(--line);

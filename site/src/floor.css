@@ -57,6 +57,10 @@ small { display: block; color: var(--haze); }
 .ladder .current { background: var(--gold); }
 .ladder .spent { background: var(--line); }
 
+@media (forced-colors: active) {
+  .ladder { outline: 0.3rem solid var(--panel); background: var(--panel); forced-color-adjust: none; }
+}
+
 @keyframes drop {
   from { color: var(--rose); translate: 0 -0.4rem; }
 }

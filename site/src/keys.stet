@@ -21,7 +21,9 @@ pub fn all_commands() -> List<Command<Shortcut>> {
 // Whenever the host isn't walking, Space is left to press the button that has the focus.
 live commands = all_commands().filter(command => command.id != :press or game.is_running)
 
-fn is_on_a_button() -> Bool { Window.find("button:enabled", "").any(((_, has_focus)) => has_focus) }
+fn is_on_a_button() -> Bool {
+  Window.find("button:enabled", "").any(((_, has_focus)) => has_focus)
+}
 
 pub fn hear(event: KeyEvent) {
   // A key that's held down would go on to press each button that takes the focus.

@@ -32,3 +32,8 @@ circle { fill: var(--dot); stroke: var(--panel); stroke-width: 2; }
   border-radius: 50%;
   background: var(--dot);
 }
+
+@media (forced-colors: active) {
+  svg { background: var(--panel); forced-color-adjust: none; }
+  .offer::before { outline: 2px solid var(--panel); forced-color-adjust: none; }
+}
