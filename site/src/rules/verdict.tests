@@ -1,5 +1,7 @@
 import ./habits { Habits }
-import ./helpers { footage_of }
+import ./helpers { footage_of, moves_of }
+import ./hosts { Host }
+import ./round { Round }
 
 const nervous = Habits { pausing: :slows, opening: :whim, glancing: :steady }
 
@@ -14,3 +16,31 @@ expect verdict_on("pl", 5) == :wrong_door(1)
 
 // Door 1 is still the favorite, but five goats have halved the prize since it became so.
 expect verdict_on("plw ow ow ow ow o", 1) == :late
+
+// Finds a round in which the host does just this by 7.7 s, when the player presses on door 2.
+fn replay_of(host: Host, prize: Door, script: Str) -> Replay {
+  for seed in 0..100_000 {
+    var round = Round(Contest(host, 0).habits, prize, 7, seed)
+    round.advance(7700)
+    moves = round.footage.shots.filter(shot => shot.is_new_move).map(shot => shot.stage.move)
+    if moves != moves_of(script) { continue }
+    round.press()
+    expect round.outcome?.choice == 2
+    return round.replay()
+  }
+
+  panic("he never does that")
+}
+
+test "a press isn't late for missing an offer that lasted 0.06 s" {
+  replay = replay_of(:sal, 2, "plw w o<w o")
+  last = replay.final_reading()
+  expect last.stage.prize() == 10_000 and last.worth(2).round() == 5222.0
+  expect judge(Contest(:sal, 0), replay, 2) == :well_read and replay.better_offer(2) is none
+}
+
+test "an offer that lasted exactly 0.2 s counts" {
+  best = replay_of(:monty, 1, "plw plw w w w").better_offer(2) else panic("it didn't count")
+  expect best.at == 7440 and best.stage.spotlight == 1
+  expect best.stage.prize() == 12_000 and best.worth(1).round() == 6622.0
+}
