@@ -87,6 +87,16 @@ pub fn Replay.reading_at(self, ms: Int) -> Reading {
 
 pub fn Replay.final_reading(self) -> Reading { @readings[@readings.size - 1] }
 
+// Whether a player had 0.2 s to take an offer: a press at any time in them would have got the same
+// door, worth no less. A millionth of a dollar is only the rounding of the arithmetic.
+pub spec fn Replay.gave_time_for(self, offer: Reading) -> Bool {
+  door = offer.stage.spotlight
+  offer.at + 200 <= @length and every ms in offer.at..offer.at + 200 {
+    @reading_at(ms).stage.spotlight == door
+      and @reading_at(ms).worth(door) >= offer.worth(door) - 1e-6
+  }
+}
+
 // The moment at which a press would have paid most on average, for the door that was lit then.
 pub fn Replay.best_offer(self) -> Reading {
   var best = @final_reading()
@@ -104,6 +114,8 @@ pub fn Replay.best_offer(self) -> Reading {
 // The best offer, if it beat what the player chose in the end. Worths are shown in whole dollars,
 // and equal ones can differ in a float's last bits, so a smaller gain doesn't count.
 pub fn Replay.better_offer(self, choice: Door) -> Reading? {
+  claim if result is some(offer) { @gave_time_for(offer) }
+
   best = @best_offer()
   gain = best.worth(best.stage.spotlight) - @final_reading().worth(choice)
   if gain >= 1.0 { best } else { none }

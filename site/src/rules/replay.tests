@@ -56,15 +56,17 @@ test "the best offer is for the door that was lit, and not for the favorite" {
   expect best.at == 1400 and best.stage.spotlight == 1
 }
 
+data Press { door: Door, worth: F64 }
+
 // This presses at each moment of a round in turn, and keeps its own note of the best so far.
-test "a press is said to be beaten only when an earlier one was worth more in whole dollars" (
+test "a press is beaten just when an offer that lasted 0.2 s was worth more in whole dollars" (
   habits: Habits,
   prize: Door,
   pick: Door,
   seed: Int,
 ) {
   set_time_limit(120s)
-  var round = Round(habits, prize, pick, seed), most = 0.0
+  var round = Round(habits, prize, pick, seed), presses = List<Press>(), most = 0.0
   round.advance(1400)
 
   // Every move and every turn of the spotlight lasts a multiple of 20 ms.
@@ -81,8 +83,16 @@ test "a press is said to be beaten only when an earlier one was worth more in wh
       expect most < yours + 1.0
     }
 
-    most = max(most, yours)
+    presses.push(Press { door: choice, worth: yours })
     round.advance(20)
+
+    // The round has now gone on for 0.2 s since the tenth press from the end.
+    if presses.size < 10 { continue }
+    recent = presses[presses.size - 10..]
+    first = recent[0]
+    if recent.all(it => it.door == first.door and it.worth > first.worth - 0.001) {
+      most = max(most, first.worth)
+    }
   }
 }
 

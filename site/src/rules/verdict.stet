@@ -15,6 +15,14 @@ pub fn judge(contest: Contest, replay: Replay, choice: Door) -> Verdict {
   // Nobody is judged by habits that they hadn't been told, and every other choice is judged.
   claim (result == :withheld) == (contest.host == :stranger and contest.mode == :real)
 
+  // Nobody is called late unless they passed up a better offer that they had time to take.
+  claim if result == :late {
+    any offer in replay.readings {
+      replay.gave_time_for(offer)
+        and replay.final_reading().worth(choice) < close_enough * offer.worth(offer.stage.spotlight)
+    }
+  }
+
   if contest.has_secret_habits() { return :withheld }
   last = replay.final_reading()
   favorite = last.odds.favorite()
