@@ -40,6 +40,9 @@ Where the brief was silent, these were decided for a real match. A practice diff
 - The host stops when two doors are left. If you haven't pressed six seconds later, you keep yours.
 - While the host is walking, Space is the press, whichever button has the focus. So after a pause,
   one Space resumes and a second one switches. From your pick until the result, it never scrolls.
+- An offer counts only if, for the next 0.2 seconds by the replay's clock, the round went on, its door
+  stayed lit, and its worth didn't drop. "Best press", its dot and the verdict use only those that
+  count. Your own choice is worth what it was at your press, however brief that offer was.
 - The replay names a better press than yours only if it was worth at least a dollar more.
 - The replay ends at your press, since you saw nothing after it. It colors the prize's ribbon in
   hindsight, but that plays no part in the odds.
@@ -153,6 +156,9 @@ that the stage is drawn from, and the *footage* is a round's record of what the 
 - The footage is what happened on the stage, in order, with nothing added or left out.
 - The replay's odds have no hindsight. They start even, and change only when the host moves. Bayes'
   formula then updates them from the footage so far and that host's habits.
+- An offer that's found as the best press lasted at least 0.2 seconds: the round went on, its door
+  stayed lit, and its worth didn't drop by more than a millionth of a dollar, which is rounding. A
+  choice is called late only if such an offer beat it. That none is overlooked is only tested.
 - Each line of the summary has its own round's doors, prize, winnings and last odds.
 - The verdict on a choice is withheld in a real match against the Stranger, and in no other. So are
   the clues' reasons, until that match's summary has been shown.
@@ -222,7 +228,7 @@ clock is negative, wherever the compiler hasn't proved it.
   him likelier to open the next, and after 18 in a row, any goat will do.
 - That reading a host pays better than guessing or waiting.
 - That a round ends if nobody presses. It's left to chance, so there's no fixed limit on how long.
-- That the best press in a replay is the best of all the moments in that round.
+- That the best press in a replay is the best of all the offers that count in that round.
 - That the browser is told to ask before a reload just while there's a real match to lose, and that a
   player who stays has the same match to go on with.
 - That a press counts as it comes down, by mouse, finger or key, and that a double click or tap does

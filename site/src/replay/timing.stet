@@ -74,7 +74,7 @@ view WorthGraph(replay: Replay, choice: Door, better: Reading?, at: Int) {
       <text x={graph_width} y="164" text-anchor="end">{seconds(replay.length)}</text>
       <path class="now" d="M {time_x(replay, at)} 0 V {graph_height}"/>
       if better is some(best) {
-        best_y = dollars_y(best.worth(best.stage.spotlight))
+        best_y = dollars_y(best.lit_worth())
         <circle class="best" cx={time_x(replay, best.at)} cy={best_y} r="5"/>
       }
       <circle class="yours" cx={graph_width} cy={@your_y} r="5"/>

@@ -6,11 +6,20 @@ import ./habits { Habits }
 import ./odds { Odds }
 import ./stage { Stage }
 
+// Nobody could be expected to take an offer that lasted less than this.
+const shortest_offer_ms = 200
+
+// A clue that says nothing can still change a worth in a float's last bits, and that's no drop.
+const rounding_dollars = 1e-6
+
 // What could be seen and what could be known, from the time `at` until the next reading.
 pub data Reading { at: Int, is_new_move: Bool, stage: Stage, odds: Odds }
 
 // What choosing a door now would pay on average, in dollars.
 pub fn Reading.worth(self, door: Door) -> F64 { @odds.of(door) * F64(@stage.prize()) }
+
+// What a press would pay on average, for the door that's lit.
+pub fn Reading.lit_worth(self) -> F64 { @worth(@stage.spotlight) }
 
 fn Reading.after(self, habits: Habits, shot: Shot) -> Reading {
   odds = if shot.is_new_move { @odds.after(habits, @stage, shot.stage.move) } else { @odds }
@@ -97,15 +106,33 @@ pub spec fn Replay.gave_time_for(self, offer: Reading) -> Bool {
   }
 }
 
-// The moment at which a press would have paid most on average, for the door that was lit then.
-pub fn Replay.best_offer(self) -> Reading {
-  var best = @final_reading()
+// Whether the round went on long enough after a reading, with its door lit and worth no less.
+fn Replay.offer_counts(self, index: Int) -> Bool {
+  claim if result { @gave_time_for(@readings[index]) }
 
-  // The spotlight is dark for the first reading, and one that's replaced at once was never shown.
-  for i in reverse 1..@readings.size - 1 {
+  offer = @readings[index]
+  until = offer.at + shortest_offer_ms
+  until <= @length
+    and @readings[index..].all(
+      later => later.at >= until
+        or (later.stage.spotlight == offer.stage.spotlight
+          and later.lit_worth() >= offer.lit_worth() - rounding_dollars)
+    )
+}
+
+// Of the offers that count, the one that would have paid most on average, or the latest of equals.
+pub fn Replay.best_offer(self) -> Reading? {
+  claim if result is some(offer) {
+    @gave_time_for(offer) and any reading in @readings { identical(reading, offer) }
+  }
+
+  var best: Reading? = none
+
+  // The spotlight is dark for the first reading.
+  for i in reverse 1..@readings.size {
     reading = @readings[i]
-    if reading.at == @readings[i + 1].at { continue }
-    if reading.worth(reading.stage.spotlight) > best.worth(best.stage.spotlight) { best = reading }
+    if best is some(so_far) and reading.lit_worth() <= so_far.lit_worth() { continue }
+    if @offer_counts(i) { best = reading }
   }
 
   best
@@ -116,7 +143,7 @@ pub fn Replay.best_offer(self) -> Reading {
 pub fn Replay.better_offer(self, choice: Door) -> Reading? {
   claim if result is some(offer) { @gave_time_for(offer) }
 
-  best = @best_offer()
-  gain = best.worth(best.stage.spotlight) - @final_reading().worth(choice)
+  best = try @best_offer()
+  gain = best.lit_worth() - @final_reading().worth(choice)
   if gain >= 1.0 { best } else { none }
 }

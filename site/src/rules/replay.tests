@@ -53,7 +53,35 @@ test "the best offer is for the door that was lit, and not for the favorite" {
   var footage = footage_of(7, "pl")
   footage.shots[1].stage.move_spotlight(2300)
   best = Replay(nervous, footage, 3000).best_offer()
-  expect best.at == 1400 and best.stage.spotlight == 1
+  expect best?.at == 1400 and best?.stage.spotlight == 1
+}
+
+test "an offer counts once the round has gone on for exactly 0.2 s" {
+  footage = footage_of(7, "p")
+  expect Replay(nervous, footage, 1599).best_offer() is none
+  expect Replay(nervous, footage, 1600).best_offer()?.at == 1400
+}
+
+test "an offer doesn't count if its worth drops within 0.2 s, though its door stays lit" {
+  // The pause makes door 1 a good offer, and walking on from it so soon takes some of that back.
+  var footage = footage_of(7, "pw")
+  (walks_at, best_at) = each((1599, 1599), (1600, 1400))
+  footage.shots[1].at = walks_at
+  expect Replay(nervous, footage, 3000).best_offer()?.at == best_at
+}
+
+test "a clue that says nothing doesn't cut an offer short" (prize: Door, seed: Int) {
+  // This host's pauses and glances mean nothing, but they can change the odds' last bits.
+  idle = Habits { pausing: :idle, opening: :whim, glancing: :steady }
+  replay = played_out(idle, prize, 7, seed, 30_000)
+  for i in 1..replay.readings.size - 2 {
+    (offer, next) = (replay.readings[i], replay.readings[i + 1])
+    if next.is_new_move
+        and next.stage.move == :pause
+        and replay.readings[i + 2].at >= offer.at + 200 {
+      expect replay.offer_counts(i)
+    }
+  }
 }
 
 data Press { door: Door, worth: F64 }

@@ -19,16 +19,16 @@ pub fn judge(contest: Contest, replay: Replay, choice: Door) -> Verdict {
   claim if result == :late {
     any offer in replay.readings {
       replay.gave_time_for(offer)
-        and replay.final_reading().worth(choice) < close_enough * offer.worth(offer.stage.spotlight)
+        and replay.final_reading().worth(choice) < close_enough * offer.lit_worth()
     }
   }
 
   if contest.has_secret_habits() { return :withheld }
   last = replay.final_reading()
   favorite = last.odds.favorite()
-  best = replay.best_offer()
   if last.odds.of(favorite) < least_good_odds { return :hunch }
   if last.odds.of(choice) < close_enough * last.odds.of(favorite) { return :wrong_door(favorite) }
-  if last.worth(choice) < close_enough * best.worth(best.stage.spotlight) { return :late }
+  best = replay.best_offer() else return :well_read
+  if last.worth(choice) < close_enough * best.lit_worth() { return :late }
   :well_read
 }
