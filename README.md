@@ -12,9 +12,6 @@ shrinks the prize.
 It's written in Stet, and needs Node 22.15 or later. Stet's pages are experimental, and this one has
 only been tried in Chromium.
 
-**A question for the owner:** should the host open the door that you gave up even when the prize is
-behind it? SPEC.md says that he never opens the prize's door, so he doesn't. See "The drumroll".
-
 ## How to play
 
 1. **Choose a host.** Each has three habits: when he pauses, which goats he opens, and where he
@@ -27,6 +24,9 @@ behind it? SPEC.md says that he never opens the prize's door, so he doesn't. See
 P pauses, M turns the sound off, and ? opens the help, which has a slower pace. A match is five
 rounds, and earns a star at $10,000, $20,000 and $30,000. The browser keeps your settings and your
 best match against each host, but not a match in progress.
+
+P needs a Latin keyboard layout, as do the other letters. A tune that has begun plays out after the
+sound is turned off.
 
 Where the brief was silent, these were decided for a real match. A practice differs as told below.
 

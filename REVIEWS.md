@@ -1,5 +1,8 @@
 # Reviews
 
+The bugs below have since been fixed, and so has the best press that nobody could make. The owner has
+settled the other questions with no change to the game. README.md says what holds today.
+
 ## 2027-01-09, at 2f31bd2
 
 **Tried,** on the built site in Chromium, by mouse, keyboard and emulated touch:
