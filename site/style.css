@@ -1,8 +1,10 @@
 @import "stet/look";
+@import "./layouts.css";
 
 @palette { color: #f7c04a }
 
-/* A studio is always dark. Each file's own styles are in the .css file beside it. */
+/* A studio is always dark. Each file's own styles are in the .css file beside it, and how a round
+   fits the window is in layouts.css. */
 :root {
   --night: #170b22;
   --panel: #261436;
@@ -25,18 +27,6 @@
   --muted-foreground: var(--haze);
   --radius: 12px;
   --font-heading: Rockwell, "Roboto Slab", Georgia, "DejaVu Serif", serif;
-
-  /* On a narrow screen the set is drawn this much taller, so that the doors stay easy to see. */
-  --stretch: 1;
-}
-
-@media (max-width: 640px) {
-  :root { --stretch: 1.7; }
-}
-
-/* A phone on its side has to fit the stage and the button into very little height. */
-@media (max-height: 480px) and (min-width: 641px) {
-  :root { --stretch: 0.66; }
 }
 
 body {
@@ -48,10 +38,10 @@ body {
 .studio {
   display: grid;
   grid-template-columns: minmax(0, 1fr);
-  gap: 0.8rem;
-  max-width: clamp(62rem, (100dvh - 23rem) * 2.73, 84rem);
+  gap: var(--page-gap);
+  max-width: clamp(62rem, (100dvh - var(--top-bar-room) - 20.25rem) * 2.73, 84rem);
   margin-inline: auto;
-  padding: 0.7rem 1rem 1rem;
+  padding: var(--page-top) var(--page-side) 1rem;
   background: none;
 }
 
@@ -76,12 +66,4 @@ button.large { min-height: 2.7rem; padding-inline: 1.3rem; font-size: 1.05rem; f
   display: grid;
   grid-template-columns: repeat(12, minmax(0, 1fr));
   padding-inline: 5%;
-}
-
-@media (max-width: 640px) {
-  .studio { padding-inline: 0.5rem; }
-}
-
-@media (max-height: 639px) {
-  .studio { gap: 0.3rem; padding-top: 0.3rem; }
 }

@@ -1,9 +1,10 @@
+/* layouts.css sets these heights, and makes the words smaller in a short window. */
 .controls {
   display: grid;
   gap: 0.6rem;
   place-content: center stretch;
   justify-items: center;
-  min-height: var(--controls-height, 8rem);
+  min-height: var(--controls-height);
   max-height: 10.5rem;
   text-align: center;
 }
@@ -16,7 +17,7 @@ kbd { line-height: 1; }
 
 .buzzer {
   width: 100%;
-  height: var(--buzzer-height, 5.6rem);
+  height: var(--buzzer-height);
   margin-bottom: 0.5rem;
   border-radius: 3rem;
   background: linear-gradient(#e8433f, #b81c33);
@@ -34,15 +35,3 @@ kbd { line-height: 1; }
   box-shadow: 0 0.45rem 0 #06403a, inset 0 2px 0 #ffffff66;
 }
 .buzzer:disabled { background: var(--line); box-shadow: 0 0.45rem 0 var(--panel); cursor: default; }
-
-@media (max-height: 639px) {
-  .controls { gap: 0.3rem; }
-  h2 { font-size: 1.3rem; line-height: 1.1; }
-  p { font-size: 0.85rem; line-height: 1.15; }
-  button.large { padding-inline: 0.6rem; font-size: 0.95rem; }
-  .buzzer { font-size: 1.35rem; }
-}
-
-@media (max-height: 480px) {
-  .buzzer { height: 3rem; }
-}

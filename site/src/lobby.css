@@ -28,11 +28,13 @@ section { display: grid; gap: 0.75rem; align-content: space-between; }
 .ways-to-play { display: grid; grid-template-columns: repeat(2, minmax(0, 1fr)); gap: 0.5rem; }
 .ways-to-play button.large { padding: 0.3rem; font-size: 1rem; line-height: 1.15; white-space: normal; }
 
-@media (max-width: 900px) {
+/* Narrow, as in layouts.css */
+@media (width <= 900px) {
   .lobby { grid-template-columns: 1fr; }
 }
 
-@media (max-width: 640px) {
+/* Phone, as in layouts.css */
+@media (width <= 640px) {
   .pitch { font-size: 1rem; }
   .lobby { gap: 0.8rem; }
   .cast { gap: 0.25rem; }

@@ -1,4 +1,5 @@
-.notes { --largest: 0.95rem; --across: 4; padding-block: 0.35rem; background: #0f0717; }
+/* layouts.css sizes the marks, and keeps room for this padding and the legend. */
+.notes { padding-block: 0.35rem; background: #0f0717; }
 ol { margin: 0; list-style: none; }
 li {
   container-type: inline-size;
@@ -7,7 +8,7 @@ li {
   gap: 3px;
   place-content: center;
   align-items: center;
-  height: 2.6rem;
+  height: var(--marks-height);
   margin: 0;
   padding-inline: 1.5px;
   overflow: hidden;
@@ -16,7 +17,7 @@ li {
 li:last-child { border-inline-end: 1px solid var(--panel); }
 
 /* A door keeps eight marks, as two rows of four or four rows of two. They shrink to fit its width. */
-li .mark { --mark: min(var(--largest), (100cqw + 2.5px) / var(--across) - 3px); }
+li .mark { --mark: min(var(--largest-mark), (100cqw + 2.5px) / var(--marks-across) - 3px); }
 li .passed { margin-inline: calc(var(--mark) * 0.15); }
 .mark { flex: none; width: var(--mark); height: var(--mark); border-radius: 50%; }
 .passed { width: calc(var(--mark) * 0.7); height: 3px; border-radius: 2px; background: #9a82b3; }
@@ -40,14 +41,3 @@ li .passed { margin-inline: calc(var(--mark) * 0.15); }
   font-size: 0.78rem;
 }
 .legend > span { display: flex; gap: 0.35rem; align-items: center; }
-
-@media (max-width: 900px) {
-  .notes { --largest: 0.65rem; --across: 2; }
-  li { height: 3.3rem; }
-}
-
-@media (max-height: 480px) {
-  .notes { --largest: 0.6rem; --across: 4; }
-  li { height: 1.5rem; }
-  .legend { display: none; }
-}

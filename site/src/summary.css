@@ -24,7 +24,8 @@ strong, .paid { color: var(--gold); font-weight: 800; }
 .rounds { padding-block: 0.3rem; background: var(--night); }
 .habits { display: grid; gap: 0.8rem; align-content: start; }
 
-@media (max-width: 900px) {
+/* Narrow, as in layouts.css */
+@media (width <= 900px) {
   .summary { grid-template-columns: minmax(0, 1fr); }
   .rounds { order: 1; }
 }

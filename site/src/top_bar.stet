@@ -26,7 +26,7 @@ action ask_to_leave() {
 pub view TopBar() {
   live is_in_match = game.phase is not (:lobby | :summary)
 
-  <header id="top">
+  <header id="top" class="top-bar">
     <h1>"The Host Hesitates"</h1>
     if @is_in_match or game.is_practice {
       <p class="standing">

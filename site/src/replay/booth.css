@@ -8,6 +8,7 @@ aside { display: flex; flex-direction: column; gap: 0.8rem; }
 .transport input { flex: 1; min-width: 0; margin-inline: 0.4rem; }
 .time { min-width: 3.4rem; font-variant-numeric: tabular-nums; text-align: end; }
 
-@media (max-width: 900px) {
+/* Narrow, as in layouts.css */
+@media (width <= 900px) {
   .booth { grid-template-columns: minmax(0, 1fr); }
 }

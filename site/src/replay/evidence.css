@@ -1,4 +1,6 @@
 .odds, .evidence, .key { background: #0f0717; }
+
+/* layouts.css keeps --odds-room for this row in a practice. */
 .odds { margin: 0; padding-block: 0.3rem; list-style: none; }
 .odds li { margin: 0; font-weight: 700; font-variant-numeric: tabular-nums; text-align: center; }
 .odds .chosen { color: var(--mint); }
@@ -7,7 +9,7 @@
 
 .evidence {
   position: relative;
-  height: clamp(14rem, 100dvh - 31.5rem, 26rem);
+  height: clamp(14rem, 100dvh - var(--top-bar-room) - 28.75rem, 26rem);
   cursor: row-resize;
   user-select: none;
 }
@@ -63,7 +65,8 @@ path, polyline, polygon {
 .key .look { background: #8fe0ff; clip-path: polygon(100% 50%, 0 0, 25% 50%, 0 100%); }
 .key .bar { height: 3px; background: var(--rose); }
 
-@media (max-width: 640px) {
+/* Phone, as in layouts.css */
+@media (width <= 640px) {
   .odds { font-size: 0.68rem; }
   .evidence { height: 14rem; }
 }
