@@ -1,25 +1,14 @@
 import test_tabs { BrowserTab, css, wait }
-import ./helpers {
-  doors_with, open_game, pass_over_deals, start_round, switch_to, text_of, wait_for_result,
-}
+import ./helpers { doors_with, start_practice, start_round, switch_to, text_of, wait_for_result }
+import ./helpers/deals { Deal }
 import ./rules/hosts { Host }
 
 with test_tabs
 
-// A test's random numbers are the same on every run. After this many other deals, Monty begins by
-// pausing at door 1, lingering and walking on, and Percy by opening door 1.
-const deals_before_linger = 39
-const deals_before_goat = 7
-
 // Picks door 7, and pauses before the host has come on.
-fn paused_practice(host: Host, deals_before: Int) -> BrowserTab {
-  tab = open_game()
-  tab.click(host.full_name)
-  pass_over_deals(tab, host, deals_before)
-  tab.click("Practice with {host.first_name}")
+fn pick_and_pause(tab: BrowserTab) {
   tab.click("Pick door 7")
   tab.click("Pause")
-  tab
 }
 
 fn odds(tab: BrowserTab) -> Text { text_of(tab, ".odds li") }
@@ -72,7 +61,8 @@ const rows = [
 
 test "Next clue and N go from clue to clue and stay paused, and watching shows the same" {
   set_time_limit(5m)
-  tab = paused_practice(:monty, deals_before_linger)
+  tab = Deal.monty_lingers_before_prize.start_practice()
+  pick_and_pause(tab)
   expect tab.texts(css(".odds li")) == List.filled(12, "8%") and tab.count(css(".price")) == 0
 
   way = each("button", "key", "watch")
@@ -92,7 +82,8 @@ test "Next clue and N go from clue to clue and stay paused, and watching shows t
 
 test "a press after stepping holds the odds still, and its replay has the same clues" {
   set_time_limit(5m)
-  tab = paused_practice(:monty, deals_before_linger)
+  tab = Deal.monty_lingers_before_prize.start_practice()
+  pick_and_pause(tab)
   for _ in 0..2 { tab.click("Next clue") }
 
   tab.click("Resume")
@@ -115,7 +106,8 @@ test "a press after stepping holds the odds still, and its replay has the same c
 
 test "Percy's goat has a reason, and the glance after it says nothing" {
   set_time_limit(5m)
-  tab = paused_practice(:percy, deals_before_goat)
+  tab = Deal.percy_opens_first_door.start_practice()
+  pick_and_pause(tab)
   tab.click("Next clue")
   expect odds(tab) == "goat|1%|1%|11%|11%|11%|11%|11%|11%|11%|11%|11%"
   expect words(tab) == [
@@ -137,7 +129,8 @@ test "Percy's goat has a reason, and the glance after it says nothing" {
 
 test "with every host, stepping stops at the last goat, and leaves the whole of the last call" {
   set_time_limit(5m)
-  tab = paused_practice(each(Host.all), 0)
+  tab = start_practice(each(Host.all))
+  pick_and_pause(tab)
   while tab.count(css(".goat")) < 10 {
     before = text_of(tab, ".commentary strong")
     tab.click("Next clue")
@@ -155,7 +148,8 @@ test "with every host, stepping stops at the last goat, and leaves the whole of 
 }
 
 test "after a step, Space resumes without spending the switch" {
-  tab = paused_practice(:monty, 0)
+  tab = start_practice(:monty)
+  pick_and_pause(tab)
   tab.press("n")
   tab.press("space")
   expect tab.is_visible("Switch to door 1") and doors_with(tab, "held") == [7]
@@ -168,7 +162,8 @@ fn ignores_n(tab: BrowserTab) -> Bool {
 }
 
 test "N does nothing in a practice that's running, behind the help, or over" {
-  tab = paused_practice(:monty, 0)
+  tab = start_practice(:monty)
+  pick_and_pause(tab)
   expect not ignores_n(tab)
   tab.click("How to play")
   lit = doors_with(tab, "lit")

@@ -1,8 +1,9 @@
 import test_tabs { BrowserTab, css, wait }
 import ./helpers {
-  doors_with, host_does, host_door, hurry_through_round, open_game, pass_over_deals, start_match,
-  start_practice, start_round, text_of, wait_until,
+  doors_with, host_does, host_door, hurry_through_round, open_game, start_match, start_practice,
+  start_round, text_of, wait_until,
 }
+import ./helpers/deals { Deal }
 import ./rules/hosts { Host }
 
 with test_tabs
@@ -90,21 +91,10 @@ fn opened_since(tab: BrowserTab, before: [Int]) -> List<Int> {
   doors_with(tab, "open").filter(door => not before.has(door))
 }
 
-// After this many other deals, the first prize is behind door 3.
-const deals_before_montys_three = 17
-const deals_before_lous_three = 19
-
-fn montys_round(deals_before: Int, pick: Int, button: Str = "Play against Monty") -> BrowserTab {
-  tab = open_game()
-  pass_over_deals(tab, :monty, deals_before)
-  tab.click(button)
-  tab.click("Pick door {pick}")
-  tab
-}
-
 test "the host opens the door that was given up, and the win is as it stood at the press" {
   set_time_limit(120s)
-  tab = montys_round(deals_before_montys_three, 7)
+  tab = Deal.monty_hides_it_at_three.start_match()
+  tab.click("Pick door 7")
   wait_until(() => tab.count(css(".goat")) == 1)
   press_on(tab, 3)
   before = doors_with(tab, "open")
@@ -135,11 +125,8 @@ test "the host opens the door that was given up, and the win is as it stood at t
 
 test "at the relaxed pace, a loss opens three doors, and the next round begins with all shut" {
   set_time_limit(120s)
-  tab = open_game()
+  tab = Deal.lou_hides_it_at_three.start_match()
   relax(tab)
-  tab.click("Lazy Lou")
-  pass_over_deals(tab, :lou, deals_before_lous_three)
-  tab.click("Play against Lou")
   tab.click("Pick door 7")
   press_on(tab, 5)
   before = doors_with(tab, "open")
@@ -174,12 +161,10 @@ test "the host never opens the prize's door, even if it's the one that was given
   expect host_door(tab) == 5 and host_does(tab, "shrug")
 }
 
-// After this many other deals, the prize is behind door 1, and Monty pauses and lingers there.
-const deals_before_true_linger = 76
-
 test "the door that was given up is no clue, and is in neither the replay nor the summary" {
   set_time_limit(120s)
-  tab = montys_round(deals_before_true_linger, 7, button: "Practice with Monty")
+  tab = Deal.monty_lingers_at_prize.start_practice()
+  tab.click("Pick door 7")
   wait(2600ms)
   tab.click("Switch to door 3")
   odds = "70%|17%|1%|1%|1%|1%|1%|1%|1%|1%|1%|1%"
@@ -217,7 +202,8 @@ test "the door that was given up is no clue, and is in neither the replay nor th
 
 test "after a switch in the last call, the player's door is the only one left shut" {
   set_time_limit(120s)
-  tab = montys_round(deals_before_montys_three, 7)
+  tab = Deal.monty_hides_it_at_three.start_match()
+  tab.click("Pick door 7")
   while tab.count(css(".last-call")) == 0 { wait(2s) }
 
   press_on(tab, 3)
@@ -257,12 +243,10 @@ fn expect_uncovered(tab: BrowserTab, selector: Str, across: F64, down: F64) {
   tab.point_at(css(selector), across * box.width, down * box.height)
 }
 
-// After this many other deals, the prize is behind door 1, and Monty pauses there.
-const deals_before_true_pause = 12
-
 test "on a phone, the host hurries the length of the row, and he and his words show whole" {
   set_time_limit(120s)
-  tab = montys_round(deals_before_true_pause, 12)
+  tab = Deal.monty_pauses_at_prize.start_match()
+  tab.click("Pick door 12")
   tab.resize(360, 640)
   wait(1500ms)
   expect host_does(tab, "ponder") and host_door(tab) == 1

@@ -92,7 +92,7 @@ test "the result says where the prize was" {
   expect text_of(tab, ".round-number") == "Round 2 of 5" and doors_with(tab, "open") == []
 }
 
-// A test's random numbers are the same on every run, and they put the first prize behind door 5.
+// A test's first prize is behind door 5 (helpers/deals.tests).
 test "a win pays the prize as it stood at the press, with confetti" {
   tab = start_round(7)
   wait(2s)

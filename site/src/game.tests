@@ -3,7 +3,6 @@ import ./helpers {
   doors_with, hurry_through_match, hurry_through_round, hurry_to_last_drumroll, open_game,
   start_match, start_practice, start_round, switch_to, text_of, wait_until,
 }
-import ./rules/hosts { Host }
 
 with test_tabs
 

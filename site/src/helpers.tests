@@ -44,15 +44,6 @@ pub fn start_practice(host: Host) -> BrowserTab {
   tab
 }
 
-// A test's random numbers are the same on every run, so it can choose its next match by how many
-// it passes over. It begins and ends in the lobby.
-pub fn pass_over_deals(tab: BrowserTab, host: Host, count: Int) {
-  for _ in 0..count {
-    tab.click("Practice with {host.first_name}")
-    tab.click("Back to the hosts")
-  }
-}
-
 pub fn start_round(pick: Int) -> BrowserTab {
   tab = open_game()
   tab.click("Play against Monty")

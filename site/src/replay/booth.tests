@@ -23,8 +23,8 @@ test "the replay shows just what was on the stage at each moment" {
   }
 }
 
-// A test's random numbers are the same on every run. Here Monty walks past door 1, opens door 2,
-// walks past door 3 and pauses at door 4. The odds were worked out by hand from his habits.
+// Monty walks past door 1, opens door 2, walks past door 3 and pauses at door 4. The odds were
+// worked out by hand from his habits.
 test "the odds under the doors follow the clues" {
   tab = start_round(7)
   wait(9s)

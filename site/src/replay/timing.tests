@@ -1,8 +1,9 @@
 import test_tabs { BrowserTab, css, wait }
 import ../helpers {
-  doors_with, hurry_through_round, open_game, open_replay, pass_over_deals, start_match,
-  start_practice, start_round, text_of, wait_until,
+  doors_with, hurry_through_round, open_replay, start_match, start_practice, start_round, text_of,
+  wait_until,
 }
+import ../helpers/deals { Deal }
 import ../rules/habits { Habits }
 import ../rules/helpers as rules
 import ../rules/hosts { Host }
@@ -67,14 +68,9 @@ test "a press isn't beaten by an earlier one at the same door and odds" with tes
   expect tab.count(css("circle.best")) == 0
 }
 
-// After this many other deals, the prize is behind door 2, and Sal pauses and lingers at door 1.
-const deals_before_sals_linger = 37
-
-fn replay_of_sals_linger(press_at: Duration) -> BrowserTab {
-  tab = open_game()
-  tab.click("Sly Sal")
-  pass_over_deals(tab, :sal, deals_before_sals_linger)
-  tab.click("Play against Sal")
+// A finer frame rate lets the press come between tenths of a second.
+fn replay_of_press(deal: Deal, press_at: Duration) -> BrowserTab {
+  tab = deal.start_match()
   tab.set_frame_rate(100)
   tab.click("Pick door 7")
   wait(press_at)
@@ -86,7 +82,7 @@ fn replay_of_sals_linger(press_at: Duration) -> BrowserTab {
 // His linger makes door 2 worth $9,308 at 2.3 s, but the spotlight leaves it at 2.36.
 test "an offer that lasted 0.06 s isn't the best press" with test_tabs {
   set_time_limit(120s)
-  tab = replay_of_sals_linger(2600ms)
+  tab = replay_of_press(:sal_lingers_before_prize, 2600ms)
   expect text_of(tab, ".timing h2") == "Misread"
   expect text_of(tab, ".offer.best *")
     == "Best press: door 2 at 1.8 s|36% odds on $12,000, worth $4,311"
@@ -97,7 +93,7 @@ test "an offer that lasted 0.06 s isn't the best press" with test_tabs {
 
 test "a press that catches such an offer gets all of its worth" with test_tabs {
   set_time_limit(120s)
-  tab = replay_of_sals_linger(2330ms)
+  tab = replay_of_press(:sal_lingers_before_prize, 2330ms)
   expect text_of(tab, ".winnings") == "$12,000" and text_of(tab, ".timing h2") == "Well read"
   expect text_of(tab, ".offer *")
     == "Your choice: door 2 at 2.3 s|78% odds on $12,000, worth $9,308"
