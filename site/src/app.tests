@@ -1,7 +1,7 @@
 import test_tabs { BrowserTab, css, wait }
 import ./helpers {
-  doors_with, open_game, open_replay, start_practice, start_round, text_of, wait_for_result,
-  windows,
+  doors_with, onward_label, open_game, open_replay, start_practice, start_round, text_of,
+  wait_for_result, windows,
 }
 
 with test_tabs
@@ -206,7 +206,7 @@ test "from the lobby to the next match, pressing a button twice does only what t
       for label in ["Back to the hosts", "Stay"] { press_twice(tab, label, is_finger) }
     }
 
-    press_twice(tab, if number < 5 { "Next round" } else { "Final score" }, is_finger)
+    press_twice(tab, onward_label(tab), is_finger)
   }
 
   press_twice(tab, "Replay round 1", is_finger)

@@ -1,7 +1,7 @@
 // These hold the habits that the page lists against the odds that it shows.
 import test_tabs { BrowserTab, css, wait }
 import ./helpers {
-  hurry_through_match, open_game, start_match, start_practice, text_of, wait_for_result,
+  go_onward, hurry_through_match, open_game, start_match, start_practice, text_of, wait_for_result,
 }
 import ./rules/doors { all_doors }
 import ./rules/habits { Glancing, Opening, Pausing }
@@ -44,7 +44,7 @@ fn play_match(tab: BrowserTab, host: Host, long_round: Int?) {
     while tab.count(css(".controls .row")) == 0 { wait(2s) }
 
     expect listed(tab) == billing(host)
-    tab.click(if number < 5 { "Next round" } else { "Final score" })
+    go_onward(tab)
   }
 }
 
@@ -150,7 +150,7 @@ test "in practice, the Stranger's habits are listed from the start, and the odds
     expect listed_habits(tab) == habits
     tab.press("space")
     wait_for_result(tab)
-    tab.click(if number < 5 { "Next round" } else { "Final score" })
+    go_onward(tab)
   }
 
   expect listed_habits(tab) == habits and text_of(tab, ".habits h2") == "His habits"

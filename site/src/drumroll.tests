@@ -1,17 +1,12 @@
 import test_tabs { BrowserTab, css, wait }
 import ./helpers {
-  doors_with, host_does, host_door, hurry_through_round, open_game, start_match, start_practice,
-  start_round, text_of, wait_until,
+  doors_with, host_does, host_door, hurry_through_round, open_game, press_on, start_match,
+  start_practice, start_round, text_of, wait_until,
 }
 import ./helpers/deals { Deal }
 import ./rules/hosts { Host }
 
 with test_tabs
-
-fn press_on(tab: BrowserTab, door: Int) {
-  wait_until(() => doors_with(tab, "lit") == [door])
-  tab.press("space")
-}
 
 fn words(tab: BrowserTab) -> Text { text_of(tab, ".controls h2") }
 

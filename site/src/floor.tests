@@ -1,7 +1,7 @@
 import test_tabs { BrowserTab, css, wait }
 import ./helpers {
-  doors_with, frame, hurry_through_match, open_game, open_replay, start_practice, start_round,
-  switch_to, text_of, wait_until,
+  doors_with, frame, hurry_through_match, open_game, open_replay, press_on, start_practice,
+  start_round, switch_to, text_of, wait_for_result, wait_until,
 }
 import ./rules/hosts { Host }
 
@@ -16,7 +16,7 @@ test "the button names the lit door, and a press takes it" {
 
   // Nothing gives the answer away during the drumroll.
   expect doors_with(tab, "winner") == [] and not doors_with(tab, "open").has(3)
-  wait(3100ms)
+  wait_for_result(tab)
   expect doors_with(tab, "open").has(3) and tab.count(css(".winner .trophy")) == 1
 }
 
@@ -42,8 +42,7 @@ test "pressing too early or twice doesn't spend or change the switch" {
   tab.press("space")
   expect tab.is_disabled("Here he comes…") and doors_with(tab, "lit") == []
 
-  wait_until(() => doors_with(tab, "lit") == [3])
-  tab.press("space")
+  press_on(tab, 3)
   wait(600ms)
   tab.press("space")
   expect tab.is_visible("You switch to door 3…")

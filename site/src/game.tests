@@ -1,7 +1,8 @@
 import test_tabs { BrowserTab, css, open_tab, wait }
 import ./helpers {
-  doors_with, hurry_through_match, hurry_through_round, hurry_to_last_drumroll, open_game,
-  start_match, start_practice, start_round, switch_to, text_of, wait_until,
+  doors_with, go_onward, hurry_through_match, hurry_through_round, hurry_to_last_drumroll,
+  open_game, start_match, start_practice, start_round, switch_to, text_of, wait_for_result,
+  wait_until,
 }
 
 with test_tabs
@@ -55,7 +56,7 @@ test "the browser asks before a reload, from the start of a match to its last re
     }
     moment => {
       hurry_to_last_drumroll(tab)
-      if moment != "last drumroll" { wait(3100ms) }
+      if moment != "last drumroll" { wait_for_result(tab) }
       if moment == "last replay" { tab.click("See the replay") }
     }
   }
@@ -139,10 +140,10 @@ test "every host can be practiced with, and every screen of a practice says what
 
 // Takes door 5 in every round. In a test's first match with Monty, that wins three of them.
 fn take_door_five_throughout(tab: BrowserTab) {
-  for number in 1..=5 {
+  for _ in 0..5 {
     tab.click("Pick door 5")
     switch_to(tab, 5)
-    tab.click(if number < 5 { "Next round" } else { "Final score" })
+    go_onward(tab)
   }
 }
 

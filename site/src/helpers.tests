@@ -45,8 +45,7 @@ pub fn start_practice(host: Host) -> BrowserTab {
 }
 
 pub fn start_round(pick: Int) -> BrowserTab {
-  tab = open_game()
-  tab.click("Play against Monty")
+  tab = start_match(:monty)
   tab.click("Pick door {pick}")
   tab
 }
@@ -74,12 +73,23 @@ pub fn drumroll_time(tab: BrowserTab) -> Duration {
 
 pub fn wait_for_result(tab: BrowserTab) { wait(drumroll_time(tab) + frame) }
 
-// Presses when the spotlight reaches a door, and waits for the result.
-pub fn switch_to(tab: BrowserTab, door: Int) {
+// Presses when the spotlight reaches a door.
+pub fn press_on(tab: BrowserTab, door: Int) {
   wait_until(() => doors_with(tab, "lit") == [door])
   tab.press("space")
+}
+
+pub fn switch_to(tab: BrowserTab, door: Int) {
+  press_on(tab, door)
   wait_for_result(tab)
 }
+
+// What the button that leaves a result or its replay should say.
+pub fn onward_label(tab: BrowserTab) -> Str {
+  if text_of(tab, ".round-number") == "Round 5 of 5" { "Final score" } else { "Next round" }
+}
+
+pub fn go_onward(tab: BrowserTab) { tab.click(onward_label(tab)) }
 
 // The door that the host is standing at, or is nearest to.
 pub fn host_door(tab: BrowserTab) -> Int {
@@ -105,7 +115,7 @@ pub fn hurry_through_round(tab: BrowserTab) -> Int {
   tab.press("space")
   wait_for_result(tab)
   prize_door = doors_with(tab, "winner")[0]
-  tab.click(if tab.is_visible("Next round") { "Next round" } else { "Final score" })
+  go_onward(tab)
   prize_door
 }
 

@@ -1,5 +1,5 @@
 import test_tabs { css, open_tab, wait }
-import ./helpers { hurry_through_round, start_match, text_of }
+import ./helpers { hurry_through_round, start_match, text_of, wait_for_result }
 
 with test_tabs
 
@@ -16,7 +16,7 @@ test "two tabs that finish their matches at the same moment keep both scores" {
   for tab in tabs { tab.click("Pick door 7") }
   wait(1500ms)
   for tab in tabs { tab.press("space") }
-  wait(3100ms)
+  wait_for_result(tabs[0])
   won = tabs.map(tab => text_of(tab, ".winnings"))
   for tab in tabs {
     tab.reload()

@@ -1,5 +1,5 @@
 import test_tabs { BrowserTab, css, open_blank_tab, wait }
-import ./helpers { doors_with, start_round, text_of, wait_for_result, wait_until }
+import ./helpers { doors_with, press_on, start_round, text_of, wait_for_result, wait_until }
 
 with test_tabs
 
@@ -99,8 +99,7 @@ test "in every window that's big enough, all that a round needs shows at each of
   tab.press("p")
   expect screens_that_hide(tab, parts) == []
   tab.press("p")
-  wait_until(() => doors_with(tab, "lit") == [11])
-  tab.press("space")
+  press_on(tab, 11)
   wait(2s)
   expect text_of(tab, ".controls h2") == "The Stranger opens door 10, which you gave up…"
   expect screens_that_hide(tab, parts) == []

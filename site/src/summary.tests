@@ -1,5 +1,5 @@
 import test_tabs { BrowserTab, css, wait }
-import ./helpers { doors_with, drumroll_time, open_game, switch_to, text_of, wait_until }
+import ./helpers { doors_with, drumroll_time, go_onward, open_game, switch_to, text_of, wait_until }
 
 with test_tabs
 
@@ -34,7 +34,7 @@ fn play_match(tab: BrowserTab) -> List<Seen> {
   for number in 1..=5 {
     expect text_of(tab, ".round-number") == "Round {number} of 5"
     rounds.push(play_round(tab))
-    tab.click(if number < 5 { "Next round" } else { "Final score" })
+    go_onward(tab)
   }
 
   rounds
@@ -109,12 +109,12 @@ test "a match with a pause, at the relaxed pace, counts as a best" {
   tab.click("How to play")
   tab.click("Relaxed pace")
   tab.click("Got it")
-  for number in 1..=5 {
+  for _ in 0..5 {
     tab.click("Pick door 7")
     tab.click("Pause")
     tab.click("Resume")
     switch_to(tab, 5)
-    tab.click(if number < 5 { "Next round" } else { "Final score" })
+    go_onward(tab)
   }
 
   won = text_of(tab, ".total h2 strong")

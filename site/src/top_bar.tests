@@ -1,7 +1,7 @@
 import test_tabs { BrowserTab, css, wait }
 import ./helpers {
   doors_with, hurry_through_match, hurry_through_round, hurry_to_last_drumroll, open_game,
-  start_match, start_round, switch_to, text_of, wait_until, windows,
+  start_match, start_round, switch_to, text_of, wait_for_result, wait_until, windows,
 }
 
 with test_tabs
@@ -145,7 +145,7 @@ test "staying at the last result keeps the Stranger masked, and after the summar
   set_time_limit(5m)
   tab = start_match(:stranger)
   hurry_to_last_drumroll(tab)
-  wait(3100ms)
+  wait_for_result(tab)
   before = tab.screen()
   tab.click("Back to the hosts")
   expect text_of(tab, "dialog :is(h2, p, button)")

@@ -1,5 +1,5 @@
 import test_tabs { BrowserTab, css, wait }
-import ../helpers { host_does, open_replay, start_match, text_of }
+import ../helpers { go_onward, host_does, open_replay, start_match, text_of }
 import ../rules/hosts { Host }
 
 with test_tabs
@@ -59,13 +59,13 @@ test "the Stranger's replays give reasons only once that match's summary has bee
   set_time_limit(5m)
   tab = start_match(:stranger)
   for _ in 0..2 {
-    for number in 1..=5 {
+    for _ in 0..5 {
       tab.click("Pick door 7")
       wait(4s)
       open_replay(tab)
       told = clues_told(tab)
       expect told.any(clue => tells_of_swing(clue)) and told.all(clue => clue.size == 2)
-      tab.click(if number < 5 { "Next round" } else { "Final score" })
+      go_onward(tab)
     }
 
     tab.click("Replay round 1")

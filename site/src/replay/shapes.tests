@@ -1,11 +1,9 @@
 import ../rules/habits { Habits }
-import ../rules/helpers { footage_of, whole_round }
-
-const nervous = Habits { pausing: :slows, opening: :whim, glancing: :steady }
+import ../rules/helpers { footage_of, montys_habits, whole_round }
 
 test "a ribbon is as wide as its door's odds, from the moment that they change" {
   // Door 1 is at 105. Its odds go from 1/12 to 74/210 when he pauses there, halfway through.
-  expect ribbon(Replay(nervous, footage_of(7, "p"), 2800), 1)
+  expect ribbon(Replay(montys_habits, footage_of(7, "p"), 2800), 1)
     == "112.1,0.0 112.1,500.0 135.0,500.0 135.0,1000.0 75.0,1000.0 75.0,500.0 97.9,500.0 97.9,0.0"
 }
 
@@ -36,7 +34,8 @@ test "all the way down a whole round, a ribbon is as wide as the odds were then"
 
 test "the trail stands still for a pause, and ends where the host had got to" {
   // He pauses at 1400, walks on at 2300, and is halfway to door 2 at 2580.
-  expect trail(Replay(nervous, footage_of(7, "pw"), 2580)) == "105.0,542.6 105.0,891.5 150.0,1000.0"
+  expect trail(Replay(montys_habits, footage_of(7, "pw"), 2580))
+    == "105.0,542.6 105.0,891.5 150.0,1000.0"
 }
 
 expect tick_seconds(1400) == [1]

@@ -1,8 +1,11 @@
 import ./doors { Door }
 import ./footage { Footage, Shot }
 import ./habits { Habits }
+import ./hosts { known_habits }
 import ./round { Round }
 import ./stage { Move, Stage }
+
+pub const montys_habits = known_habits(:monty) else panic("his habits are no secret")
 
 // Reads moves that are written a letter each: walk, pause, linger, open, and < or > for a glance.
 pub fn moves_of(script: Str) -> List<Move> {

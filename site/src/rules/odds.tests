@@ -1,7 +1,5 @@
 import random
-import ./helpers { moves_of }
-
-const nervous = Habits { pausing: :slows, opening: :whim, glancing: :steady }
+import ./helpers { montys_habits, moves_of }
 
 fn odds_after(habits: Habits, pick: Door, moves: [Move]) -> Odds {
   var stage = Stage(pick), odds = Odds.even()
@@ -18,7 +16,7 @@ fn is_close(a: F64, b: F64) -> Bool { (a - b).abs() < 1e-12 }
 
 test "one pause, worked by hand" {
   // A pause at door 1 has a chance of 74% with the prize there, 36% at door 2 and 10% elsewhere.
-  odds = odds_after(nervous, 7, moves_of("p"))
+  odds = odds_after(montys_habits, 7, moves_of("p"))
   expect is_close(odds.of(1), 74.0 / 210.0) and is_close(odds.of(2), 36.0 / 210.0)
   expect is_close(odds.of(7), 10.0 / 210.0) and odds.favorite() == 1
 }

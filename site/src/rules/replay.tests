@@ -1,9 +1,7 @@
 import ./doors { all_doors }
-import ./helpers { footage_of }
+import ./helpers { footage_of, montys_habits }
 import ./hosts
 import ./round { Round }
-
-const nervous = Habits { pausing: :slows, opening: :whim, glancing: :steady }
 
 fn played_out(habits: Habits, prize: Door, pick: Door, seed: Int, ms: Int) -> Replay {
   var round = Round(habits, prize, pick, seed)
@@ -32,8 +30,8 @@ test "what happens later never changes the odds of an earlier moment" (habits: H
 test "rounds that look the same get the same odds, wherever their prizes are" {
   var alike = 0
   for seed in 0..100 {
-    one = played_out(nervous, 7, 3, seed, 4000)
-    other = played_out(nervous, 11, 3, seed, 4000)
+    one = played_out(montys_habits, 7, 3, seed, 4000)
+    other = played_out(montys_habits, 11, 3, seed, 4000)
     if one.readings.map(it => it.stage) != other.readings.map(it => it.stage) { continue }
     alike += 1
     expect one == other
@@ -43,7 +41,7 @@ test "rounds that look the same get the same odds, wherever their prizes are" {
 }
 
 test "a clue counts from the moment that it shows" {
-  replay = Replay(nervous, footage_of(7, "p"), 2000)
+  replay = Replay(montys_habits, footage_of(7, "p"), 2000)
   expect replay.reading_at(1399).odds == Odds.even()
   expect (replay.reading_at(1400).worth(1) - 12_000.0 * 74.0 / 210.0).abs() < 1e-6
 }
@@ -52,14 +50,14 @@ test "the best offer is for the door that was lit, and not for the favorite" {
   // The long pause makes door 1 a strong favorite, but the spotlight has left it by then.
   var footage = footage_of(7, "pl")
   footage.shots[1].stage.move_spotlight(2300)
-  best = Replay(nervous, footage, 3000).best_offer()
+  best = Replay(montys_habits, footage, 3000).best_offer()
   expect best?.at == 1400 and best?.stage.spotlight == 1
 }
 
 test "an offer counts once the round has gone on for exactly 0.2 s" {
   footage = footage_of(7, "p")
-  expect Replay(nervous, footage, 1599).best_offer() is none
-  expect Replay(nervous, footage, 1600).best_offer()?.at == 1400
+  expect Replay(montys_habits, footage, 1599).best_offer() is none
+  expect Replay(montys_habits, footage, 1600).best_offer()?.at == 1400
 }
 
 test "an offer doesn't count if its worth drops within 0.2 s, though its door stays lit" {
@@ -67,7 +65,7 @@ test "an offer doesn't count if its worth drops within 0.2 s, though its door st
   var footage = footage_of(7, "pw")
   (walks_at, best_at) = each((1599, 1599), (1600, 1400))
   footage.shots[1].at = walks_at
-  expect Replay(nervous, footage, 3000).best_offer()?.at == best_at
+  expect Replay(montys_habits, footage, 3000).best_offer()?.at == best_at
 }
 
 test "a clue that says nothing doesn't cut an offer short" (prize: Door, seed: Int) {
@@ -127,7 +125,7 @@ test "a press is beaten just when an offer that lasted 0.2 s was worth more in w
 // If the real host's dice and the replay's arithmetic ever parted ways, these would drift apart.
 test "in real rounds, the favorite wins as often as its odds say" {
   set_time_limit(120s)
-  habits = hosts.known_habits(each(hosts.Host.all)) else nervous
+  habits = hosts.known_habits(each(hosts.Host.all)) else montys_habits
   var promised = 0.0, wins = 0
   for seed in 0..3000 {
     prize = all_doors[seed % 12]

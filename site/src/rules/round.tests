@@ -1,11 +1,10 @@
 import ./clues { clues_in }
-import ./helpers { whole_round }
+import ./helpers { montys_habits, whole_round }
 
-const nervous = Habits { pausing: :slows, opening: :whim, glancing: :steady }
 const an_hour = 3_600_000
 
 test "a press switches to the lit door, and only the first press counts" {
-  var round = Round(nervous, 2, 7, 1)
+  var round = Round(montys_habits, 2, 7, 1)
   round.advance(entrance_ms + spotlight_ms)
   round.press()
   won = Outcome { ending: :switched, choice: 2, prize_door: 2, stake: 12_000 }
@@ -17,7 +16,7 @@ test "a press switches to the lit door, and only the first press counts" {
 }
 
 test "a press on the player's own door stays with it" {
-  var round = Round(nervous, 2, 1, 1)
+  var round = Round(montys_habits, 2, 1, 1)
   round.advance(entrance_ms)
   round.press()
   lost = Outcome { ending: :stayed, choice: 1, prize_door: 2, stake: 12_000 }
@@ -25,7 +24,7 @@ test "a press on the player's own door stays with it" {
 }
 
 test "a press does nothing until the spotlight is on" {
-  var round = Round(nervous, 2, 7, 1)
+  var round = Round(montys_habits, 2, 7, 1)
   round.advance(entrance_ms - 1)
   round.press()
   expect not round.is_over()

@@ -1,13 +1,10 @@
-import ./habits { Habits }
-import ./helpers { footage_of, moves_of }
+import ./helpers { footage_of, montys_habits, moves_of }
 import ./hosts { Host }
 import ./round { Round }
 
-const nervous = Habits { pausing: :slows, opening: :whim, glancing: :steady }
-
 // The spotlight rests on door 1 throughout.
 fn verdict_on(script: Str, choice: Door) -> Verdict {
-  judge(Contest(:monty, 0), Replay(nervous, footage_of(12, script), 60_000), choice)
+  judge(Contest(:monty, 0), Replay(montys_habits, footage_of(12, script), 60_000), choice)
 }
 
 expect verdict_on("w", 1) == :hunch
