@@ -1,12 +1,12 @@
 import test_tabs { BrowserTab, css, wait }
 import ./helpers {
   doors_with, onward_label, open_game, open_replay, start_practice, start_round, text_of,
-  wait_for_result, windows,
+  wait_for_result,
 }
+import ./helpers/pointers { Pointer }
+import ./helpers/screens { Screen, fits_across, stage_top, windows }
 
 with test_tabs
-
-fn fits_across(tab: BrowserTab) -> Bool { not tab.overflows_horizontally(css("html")) }
 
 test "the stage and the button fit a phone together, upright or on its side" {
   set_time_limit(120s)
@@ -17,18 +17,13 @@ test "the stage and the button fit a phone together, upright or on its side" {
   tab.click("Play against Monty")
   tab.click("Pick door 12")
   wait(2s)
-  button = tab.bounding_box(css(".buzzer"))
-  expect tab.bounding_box(css(".theater")).y >= 0.0 and button.y + button.height <= F64(height)
+  expect [".theater", ".buzzer"].all(part => Screen { width, height }.shows(tab, part))
   expect fits_across(tab)
 
   open_replay(tab)
   expect fits_across(tab)
   tab.click("Next round")
-  expect tab.bounding_box(css(".theater")).y >= 0.0
-}
-
-fn is_in_sight(tab: BrowserTab, selector: Str, height: Int) -> Bool {
-  tab.bounding_boxes(css(selector)).all(box => box.y >= 0.0 and box.y + box.height <= F64(height))
+  expect stage_top(tab) >= 0.0
 }
 
 // Whether the clue and the price are inside their panel, and clear of each other.
@@ -45,6 +40,7 @@ fn holds_its_words(tab: BrowserTab) -> Bool {
 test "all through a practice round, the stage, odds, clue and a steady button show together" {
   set_time_limit(5m)
   (width, height) = each((360, 640), (844, 390), (1280, 720))
+  screen = Screen { width, height }
   tab = start_practice(:stranger)
   tab.resize(width, height)
   tab.click("Pick door 7")
@@ -55,9 +51,9 @@ test "all through a practice round, the stage, odds, clue and a steady button sh
   while tab.is_enabled("Next clue") {
     tab.press("n")
     expect tab.bounding_boxes(css(".controls button")) == buttons
-    expect is_in_sight(tab, parts, height) and holds_its_words(tab) and fits_across(tab)
+    expect screen.shows(tab, parts) and holds_its_words(tab) and fits_across(tab)
     tab.press("p")
-    expect tab.bounding_box(css(".buzzer")) == buzzer and is_in_sight(tab, parts, height)
+    expect tab.bounding_box(css(".buzzer")) == buzzer and screen.shows(tab, parts)
     tab.press("p")
   }
 }
@@ -148,25 +144,6 @@ const interruptions: List<List<Text>> = [
   ["Back to the hosts", "Keep playing"],
 ]
 
-// Taps twice at the same place in the window, whatever is there by the second time.
-fn double_tap(tab: BrowserTab, label: Str) {
-  tab.hover(label)
-  button = tab.bounding_box(label)
-  (x, y) = (button.x + button.width / 2.0, button.y + button.height / 2.0)
-  for _ in 0..2 {
-    surface = css(if tab.count(css("dialog")) > 0 { "dialog" } else { "html" })
-    corner = tab.bounding_box(surface)
-    tab.finger_down(surface, x - corner.x, y - corner.y)
-    tab.finger_up()
-    wait(100ms)
-  }
-}
-
-fn press_twice(tab: BrowserTab, label: Str, is_finger: Bool) {
-  if is_finger { double_tap(tab, label) } else { tab.double_click(label) }
-  wait(500ms)
-}
-
 // Whether the replay is playing by itself, and began at the beginning.
 fn plays_from_the_start(tab: BrowserTab) -> Bool {
   tab.is_visible("Stop") and (tab.value("Time").to_int() else panic("no time")) < 2000
@@ -174,22 +151,23 @@ fn plays_from_the_start(tab: BrowserTab) -> Bool {
 
 test "from the lobby to the next match, pressing a button twice does only what that button says" {
   set_time_limit(5m)
-  (width, height, is_finger) = each((1280, 800, false), (360, 640, true), (844, 390, true))
+  (width, height, pointer) =
+    each((1280, 800, Pointer.mouse), (360, 640, Pointer.finger), (844, 390, Pointer.finger))
   tab = open_game()
   tab.resize(width, height)
 
   // Asking about the layout moves the test to Chromium, which knows what's under the pointer.
   expect fits_across(tab)
-  press_twice(tab, "Play against Monty", is_finger)
+  pointer.click_twice(tab, "Play against Monty")
   for number in 1..=5 {
     expect text_of(tab, ".round-number") == "Round {number} of 5" and tab.is_visible("Pick a door")
-    press_twice(tab, if number == 1 { "Pick for me" } else { "Pick door 7" }, is_finger)
+    pointer.click_twice(tab, if number == 1 { "Pick for me" } else { "Pick door 7" })
     wait(2s)
     if number == 1 {
       for labels in interruptions {
-        for label in labels { press_twice(tab, label, is_finger) }
+        for label in labels { pointer.click_twice(tab, label) }
 
-        press_twice(tab, "Resume", is_finger)
+        pointer.click_twice(tab, "Resume")
         expect tab.count(css(".buzzer")) == 1
       }
     }
@@ -198,20 +176,20 @@ test "from the lobby to the next match, pressing a button twice does only what t
     tab.press("space")
     wait_for_result(tab)
     if number % 2 == 0 {
-      press_twice(tab, "See the replay", is_finger)
+      pointer.click_twice(tab, "See the replay")
       expect plays_from_the_start(tab)
     }
 
     if number == 5 {
-      for label in ["Back to the hosts", "Stay"] { press_twice(tab, label, is_finger) }
+      for label in ["Back to the hosts", "Stay"] { pointer.click_twice(tab, label) }
     }
 
-    press_twice(tab, onward_label(tab), is_finger)
+    pointer.click_twice(tab, onward_label(tab))
   }
 
-  press_twice(tab, "Replay round 1", is_finger)
+  pointer.click_twice(tab, "Replay round 1")
   expect plays_from_the_start(tab)
-  press_twice(tab, "Final score", is_finger)
-  press_twice(tab, "Play again", is_finger)
+  pointer.click_twice(tab, "Final score")
+  pointer.click_twice(tab, "Play again")
   expect text_of(tab, ".round-number") == "Round 1 of 5" and tab.is_visible("Pick a door")
 }

@@ -1,34 +1,8 @@
 import test_tabs { BrowserTab, css, wait }
 import ./helpers { doors_with, start_round, text_of }
+import ./helpers/pointers { Place, Pointer, middle_of }
 
 with test_tabs
-
-// Places are in the window, so that a pointer finds whatever is there by then.
-data Place { x: F64, y: F64 }
-
-type Pointer = mouse | finger
-
-fn Pointer.go_down(self, tab: BrowserTab, place: Place) {
-  page = tab.bounding_box(css("html"))
-  (x, y) = (place.x - page.x, place.y - page.y)
-  if self == :finger { return tab.finger_down(css("html"), x, y) }
-  tab.point_at(css("html"), x, y)
-  tab.pointer_down()
-}
-
-fn Pointer.come_up(self, tab: BrowserTab) {
-  if self == :finger { tab.finger_up() } else { tab.pointer_up() }
-}
-
-fn Pointer.click(self, tab: BrowserTab, place: Place) {
-  @go_down(tab, place)
-  @come_up(tab)
-}
-
-fn middle_of(tab: BrowserTab, target: Str) -> Place {
-  box = tab.bounding_box(target)
-  Place { x: box.x + box.width / 2.0, y: box.y + box.height / 2.0 }
-}
 
 // The big button will be under this part of Resume.
 fn top_of_resume(tab: BrowserTab) -> Place {

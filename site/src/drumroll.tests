@@ -4,6 +4,7 @@ import ./helpers {
   start_practice, start_round, text_of, wait_until,
 }
 import ./helpers/deals { Deal }
+import ./helpers/screens { Screen }
 import ./rules/hosts { Host }
 
 with test_tabs
@@ -227,11 +228,6 @@ test "once the host has opened the door, Space does nothing, and leaving keeps t
   expect tab.texts(css(".best"))[0] == "Best $12,000"
 }
 
-fn is_in_window(tab: BrowserTab, selector: Str, width: Int, height: Int) -> Bool {
-  box = tab.bounding_box(css(selector))
-  0.0 <= box.x <= F64(width) - box.width and 0.0 <= box.y <= F64(height) - box.height
-}
-
 // `point_at` fails if anything lies over its target at that point.
 fn expect_uncovered(tab: BrowserTab, selector: Str, across: F64, down: F64) {
   box = tab.bounding_box(css(selector))
@@ -251,7 +247,7 @@ test "on a phone, the host hurries the length of the row, and he and his words s
   wait(1250ms)
   expect host_door(tab) == 12 and doors_with(tab, "open") == [12]
   expect words(tab) == "Monty opens door 12, which you gave up…"
-  expect is_in_window(tab, ".host", 360, 640) and is_in_window(tab, ".controls h2", 360, 640)
+  expect Screen { width: 360, height: 640 }.shows(tab, ".host, .controls h2")
 
   // His raised elbow, and then the hand that cheers, reach as far as the curtain.
   expect_uncovered(tab, ".host g + .sleeve", 0.99, 0.6)
@@ -269,7 +265,7 @@ test "the longest words about the door that was given up show whole in a practic
   expect words(tab) == "The Stranger opens door 12, which you gave up…"
   for (width, height) in [(360, 640), (844, 390), (1280, 720)] {
     tab.resize(width, height)
-    expect [".theater", ".controls h2"].all(part => is_in_window(tab, part, width, height))
+    expect [".theater", ".controls h2"].all(part => Screen { width, height }.shows(tab, part))
   }
 }
 

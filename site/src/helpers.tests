@@ -4,24 +4,6 @@ import ./rules/hosts { Host }
 // Each frame is then the longest that the game allows, so the tests run as few as they can.
 pub const frame = 100ms
 
-// These are the narrowest and the widest window of each layout, and some common ones.
-pub const windows = [
-  (320, 568),
-  (390, 844),
-  (640, 900),
-  (641, 900),
-  (900, 700),
-  (901, 700),
-  (1280, 800),
-  (2560, 1440),
-  (360, 550),
-  (568, 550),
-  (568, 320),
-  (667, 375),
-  (844, 390),
-  (1280, 480),
-]
-
 // The sound is off, since it would move every test out of the simulated browser into Chromium.
 pub fn open_game() -> BrowserTab {
   tab = open_tab("/")

@@ -1,5 +1,6 @@
 import test_tabs { BrowserTab, css, wait }
-import ./helpers { host_does, host_door, open_game, start_match, start_round, wait_until, windows }
+import ./helpers { host_does, host_door, open_game, start_match, start_round, wait_until }
+import ./helpers/screens { windows }
 
 with test_tabs
 

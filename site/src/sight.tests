@@ -1,30 +1,8 @@
-import test_tabs { BrowserTab, css, open_blank_tab, wait }
+import test_tabs { BrowserTab, css, wait }
 import ./helpers { doors_with, press_on, start_round, text_of, wait_for_result, wait_until }
+import ./helpers/screens { Screen, open_on, real_parts, stage_top }
 
 with test_tabs
-
-data Screen { width: Int, height: Int }
-
-fn open_on(screen: Screen, is_touch: Bool) -> BrowserTab {
-  tab = open_blank_tab()
-  if is_touch { tab.add_touch_screen() }
-  tab.resize(screen.width, screen.height)
-  tab.visit("/")
-  tab.click("Turn sound off")
-  tab.set_frame_rate(10)
-  tab
-}
-
-// Whether all of everything that matches is in the window.
-fn Screen.shows(self, tab: BrowserTab, selector: Str) -> Bool {
-  tab.bounding_boxes(css(selector)).all(
-    box => 0.0 <= box.x <= F64(@width) - box.width and 0.0 <= box.y <= F64(@height) - box.height
-  )
-}
-
-fn stage_top(tab: BrowserTab) -> F64 { tab.bounding_box(css(".theater")).y }
-
-const real_parts = ".doorway, .host, .notes, .controls :is(h2, p, button)"
 
 test "on a phone on its side, the doors show with the controls from the pick through the result" {
   set_time_limit(5m)

@@ -1,8 +1,9 @@
 import test_tabs { BrowserTab, css, wait }
 import ./helpers {
   doors_with, hurry_through_match, hurry_through_round, hurry_to_last_drumroll, open_game,
-  start_match, start_round, switch_to, text_of, wait_for_result, wait_until, windows,
+  start_match, start_round, switch_to, text_of, wait_for_result, wait_until,
 }
+import ./helpers/screens { windows }
 
 with test_tabs
 

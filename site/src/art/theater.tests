@@ -1,8 +1,8 @@
 import test_tabs { BoundingBox, BrowserTab, css, wait }
 import ../helpers {
   doors_with, host_does, host_door, start_match, start_practice, start_round, switch_to, wait_until,
-  windows,
 }
+import ../helpers/screens { windows }
 import ../rules/doors { Door }
 
 with test_tabs
