@@ -14,7 +14,7 @@
        landscape   short, and 568 or wider    the hints beside the controls, and a one-row top bar
 
    So 600 by 400 is sideways, with all four trims. The other screens only go by narrow and phone,
-   in their own style sheets. sight.tests plays a round at the edges of every layout. */
+   in their own style sheets. layouts.tests plays a round at the edges of every layout. */
 
 
 /* ---- What the heights add up to ---- */

@@ -256,19 +256,6 @@ test "on a phone, the host hurries the length of the row, and he and his words s
   expect_uncovered(tab, ".host .sleeve + .skin", 0.8, 0.5)
 }
 
-test "the longest words about the door that was given up show whole in a practice" {
-  set_time_limit(120s)
-  tab = start_practice(:stranger)
-  tab.click("Pick door 12")
-  press_on(tab, 1)
-  wait(2s)
-  expect words(tab) == "The Stranger opens door 12, which you gave up…"
-  for (width, height) in [(360, 640), (844, 390), (1280, 720)] {
-    tab.resize(width, height)
-    expect [".theater", ".controls h2"].all(part => Screen { width, height }.shows(tab, part))
-  }
-}
-
 test "the help tells of the door that was given up" {
   tab = open_game()
   tab.click("How to play")

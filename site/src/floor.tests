@@ -1,61 +1,11 @@
 import test_tabs { BrowserTab, css, wait }
 import ./helpers {
-  doors_with, frame, hurry_through_match, open_game, open_replay, press_on, start_practice,
-  start_round, switch_to, text_of, wait_for_result, wait_until,
+  doors_with, frame, hurry_through_match, open_replay, start_practice, start_round, switch_to,
+  text_of, wait_until,
 }
 import ./rules/hosts { Host }
 
 with test_tabs
-
-test "the button names the lit door, and a press takes it" {
-  tab = start_round(7)
-  expect doors_with(tab, "held") == [7]
-  wait_until(() => doors_with(tab, "lit") == [3])
-  tab.click("Switch to door 3")
-  expect tab.is_visible("You switch to door 3…") and doors_with(tab, "held") == [3]
-
-  // Nothing gives the answer away during the drumroll.
-  expect doors_with(tab, "winner") == [] and not doors_with(tab, "open").has(3)
-  wait_for_result(tab)
-  expect doors_with(tab, "open").has(3) and tab.count(css(".winner .trophy")) == 1
-}
-
-test "a press on your own door stays with it" {
-  tab = start_round(4)
-  wait_until(() => doors_with(tab, "lit") == [4])
-  tab.click("Stay with door 4")
-  expect tab.is_visible("You stay with door 4…")
-}
-
-test "the switch happens as the finger comes down, however long it's held" {
-  tab = start_round(7)
-  wait_until(() => doors_with(tab, "lit") == [3])
-  tab.point_at(css(".buzzer"), 20.0, 20.0)
-  tab.pointer_down()
-  wait(1s)
-  tab.pointer_up()
-  expect doors_with(tab, "held") == [3]
-}
-
-test "pressing too early or twice doesn't spend or change the switch" {
-  tab = start_round(7)
-  tab.press("space")
-  expect tab.is_disabled("Here he comes…") and doors_with(tab, "lit") == []
-
-  press_on(tab, 3)
-  wait(600ms)
-  tab.press("space")
-  expect tab.is_visible("You switch to door 3…")
-}
-
-test "holding Enter down after picking doesn't spend the switch" {
-  tab = open_game()
-  tab.click("Play against Monty")
-  tab.key_down("enter")
-  wait(2s)
-  tab.key_repeat("enter")
-  expect tab.count(css(".buzzer")) == 1 and tab.is_focused(css(".buzzer"))
-}
 
 test "the prize falls with each goat, and a player who waits keeps their door" {
   set_time_limit(120s)

@@ -48,6 +48,12 @@ pub fn wait_until(condition: fn() -> Bool) {
   panic("it didn't happen in five minutes")
 }
 
+pub fn is_moving(tab: BrowserTab) -> Bool {
+  lit = doors_with(tab, "lit")
+  wait(1s)
+  doors_with(tab, "lit") != lit
+}
+
 // How long the drumroll that has just begun should last.
 pub fn drumroll_time(tab: BrowserTab) -> Duration {
   if text_of(tab, ".controls h2").starts_with("You switch") { 3s } else { 1500ms }

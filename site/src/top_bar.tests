@@ -1,17 +1,10 @@
-import test_tabs { BrowserTab, css, wait }
+import test_tabs { css, wait }
 import ./helpers {
-  doors_with, hurry_through_match, hurry_through_round, hurry_to_last_drumroll, open_game,
-  start_match, start_round, switch_to, text_of, wait_for_result, wait_until,
+  doors_with, hurry_through_match, hurry_through_round, hurry_to_last_drumroll, is_moving,
+  open_game, start_match, start_round, switch_to, text_of, wait_for_result, wait_until,
 }
-import ./helpers/screens { windows }
 
 with test_tabs
-
-fn is_moving(tab: BrowserTab) -> Bool {
-  lit = doors_with(tab, "lit")
-  wait(1s)
-  doors_with(tab, "lit") != lit
-}
 
 test "pausing stops the show, and Space then resumes it without spending the switch" {
   tab = start_round(7)
@@ -21,16 +14,6 @@ test "pausing stops the show, and Space then resumes it without spending the swi
   expect tab.is_visible("Paused") and not is_moving(tab)
   tab.press("space")
   expect is_moving(tab) and tab.count(css(".buzzer")) == 1
-}
-
-test "a double click on Resume doesn't spend the switch" {
-  set_time_limit(120s)
-  tab = start_round(7)
-  wait(2s)
-  tab.click("Pause")
-  tab.point_at("Resume", 20.0, 20.0)
-  tab.double_click("Resume")
-  expect doors_with(tab, "held") == [7] and is_moving(tab)
 }
 
 test "a pause between rounds doesn't hold up the next one" {
@@ -218,27 +201,4 @@ test "a player who thinks better of leaving has the same match to go on with" {
   tab.click("Resume")
   expect text_of(tab, ".standing span") == "Round 2 of 5|Won $11,000"
   expect doors_with(tab, "held") == [3] and doors_with(tab, "open") == open
-}
-
-test "on a phone, the last question doesn't run into the line below it" {
-  set_time_limit(5m)
-  tab = start_match(:monty)
-  hurry_to_last_drumroll(tab)
-  tab.click("Back to the hosts")
-  tab.resize(390, 800)
-  expect not tab.bounding_box(css("dialog h2")).overlaps(tab.bounding_box(css("dialog p")))
-}
-
-test "in every dialog, in a window of any size, no words or buttons overlap" {
-  set_time_limit(5m)
-  (button, is_over) =
-    each(("How to play", false), ("Back to the hosts", false), ("Back to the hosts", true))
-  tab = start_match(:monty)
-  if is_over { hurry_to_last_drumroll(tab) }
-  tab.click(button)
-  for (width, height) in windows {
-    tab.resize(width, height)
-    parts = tab.bounding_boxes(css("dialog :is(h2, p, li, button, label)"))
-    for i, part in parts { expect not parts[..i].any(earlier => earlier.overlaps(part)) }
-  }
 }

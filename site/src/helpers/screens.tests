@@ -2,7 +2,7 @@
 import test_tabs { BrowserTab, css, open_blank_tab }
 
 // These are windows at the edges of the layouts (layouts.css), and some common ones.
-pub const windows = [
+pub const windows: List<(Int, Int)> = [
   (320, 568),
   (390, 844),
   (640, 900),

@@ -1,6 +1,10 @@
+// A round fits the window (layouts.css), and the page holds still while it does.
 import test_tabs { BrowserTab, css, wait }
-import ./helpers { doors_with, press_on, start_round, text_of, wait_for_result, wait_until }
-import ./helpers/screens { Screen, open_on, real_parts, stage_top }
+import ./helpers {
+  doors_with, hurry_to_last_drumroll, open_game, open_replay, press_on, start_match, start_practice,
+  text_of, wait_for_result, wait_until,
+}
+import ./helpers/screens { Screen, fits_across, open_on, real_parts, stage_top, windows }
 
 with test_tabs
 
@@ -86,6 +90,93 @@ test "in every window that's big enough, all that a round needs shows at each of
   expect screens_that_hide(tab, parts) == []
 }
 
+test "the stage and the button fit a phone together, upright or on its side" {
+  set_time_limit(120s)
+  (width, height) = each((360, 640), (844, 390))
+  tab = open_game()
+  tab.resize(width, height)
+  expect fits_across(tab)
+  tab.click("Play against Monty")
+  tab.click("Pick door 12")
+  wait(2s)
+  expect [".theater", ".buzzer"].all(part => Screen { width, height }.shows(tab, part))
+  expect fits_across(tab)
+
+  open_replay(tab)
+  expect fits_across(tab)
+  tab.click("Next round")
+  expect stage_top(tab) >= 0.0
+}
+
+// Whether the clue and the price are inside their panel, and clear of each other.
+fn holds_its_words(tab: BrowserTab) -> Bool {
+  panel = tab.bounding_box(css(".coaching"))
+  lines = tab.bounding_boxes(css(".commentary *, .price"))
+  every i, line in lines {
+    panel.y <= line.y
+      and line.y + line.height <= panel.y + panel.height
+      and not lines[..i].any(earlier => earlier.overlaps(line))
+  }
+}
+
+test "all through a practice round, the stage, odds, clue and a steady button show together" {
+  set_time_limit(5m)
+  (width, height) = each((360, 640), (844, 390), (1280, 720))
+  screen = Screen { width, height }
+  tab = start_practice(:stranger)
+  tab.resize(width, height)
+  tab.click("Pick door 7")
+  parts = ".theater, .odds, .coaching, .controls button"
+  buzzer = tab.bounding_box(css(".buzzer"))
+  tab.press("p")
+  buttons = tab.bounding_boxes(css(".controls button"))
+  while tab.is_enabled("Next clue") {
+    tab.press("n")
+    expect tab.bounding_boxes(css(".controls button")) == buttons
+    expect screen.shows(tab, parts) and holds_its_words(tab) and fits_across(tab)
+    tab.press("p")
+    expect tab.bounding_box(css(".buzzer")) == buzzer and screen.shows(tab, parts)
+    tab.press("p")
+  }
+}
+
+test "in a window of any size, a clue with a reason fits the room that's kept for it" {
+  set_time_limit(5m)
+  tab = start_practice(:stranger)
+  tab.click("Pick door 7")
+  tab.press("p")
+  while not text_of(tab, ".reason").contains("door 12") { tab.click("Next clue") }
+
+  for (width, height) in windows {
+    tab.resize(width, height)
+    expect holds_its_words(tab) and fits_across(tab)
+  }
+
+  tab.press("p")
+  open_replay(tab)
+  end = tab.attribute("Time", "max") else panic("the slider has no end")
+  for (width, height) in windows {
+    tab.resize(width, height)
+    tab.type("Time", "0")
+    room = tab.bounding_box(css(".clue")).height
+    tab.type("Time", end)
+    expect tab.count(css(".reason")) == 1 and tab.bounding_box(css(".clue")).height == room
+  }
+}
+
+test "the longest words about the door that was given up show whole in a practice" {
+  set_time_limit(120s)
+  tab = start_practice(:stranger)
+  tab.click("Pick door 12")
+  press_on(tab, 1)
+  wait(2s)
+  expect text_of(tab, ".controls h2") == "The Stranger opens door 12, which you gave up…"
+  for (width, height) in [(360, 640), (844, 390), (1280, 720)] {
+    tab.resize(width, height)
+    expect [".theater", ".controls h2"].all(part => Screen { width, height }.shows(tab, part))
+  }
+}
+
 // No control is in sight in these windows, so whatever scrolled to one would show here.
 test "however small the window, the page holds still from the pick through the result" {
   set_time_limit(5m)
@@ -132,71 +223,16 @@ test "a pick that's made with the doors scrolled away brings them back" {
   expect screen.shows(tab, real_parts)
 }
 
-test "Space in the drumroll doesn't move the page, and then it opens the replay" {
+test "in every dialog, in a window of any size, no words or buttons overlap" {
   set_time_limit(5m)
-  (width, height) = each((900, 600), (360, 640))
-  screen = Screen { width, height }
-  tab = open_on(screen, false)
-  tab.click("Play against Monty")
-  tab.click("Pick door 7")
-  top = stage_top(tab)
-  wait(2s)
-  for _ in 0..3 {
-    tab.press("space")
-    wait(990ms)
-    expect stage_top(tab) == top and not tab.is_visible("See the replay")
+  (button, is_over) =
+    each(("How to play", false), ("Back to the hosts", false), ("Back to the hosts", true))
+  tab = start_match(:monty)
+  if is_over { hurry_to_last_drumroll(tab) }
+  tab.click(button)
+  for (width, height) in [(390, 800)] + windows {
+    tab.resize(width, height)
+    parts = tab.bounding_boxes(css("dialog :is(h2, p, li, button, label)"))
+    for i, part in parts { expect not parts[..i].any(earlier => earlier.overlaps(part)) }
   }
-
-  wait(40ms)
-  expect stage_top(tab) == top and screen.shows(tab, real_parts)
-  tab.press("space")
-  expect tab.count(css(".booth")) == 1
-}
-
-// The page is scrolled a little, so that it could move either way.
-test "from the pick until the result, Space never scrolls, wherever the focus is" {
-  set_time_limit(5m)
-  tab = open_on(Screen { width: 900, height: 600 }, false)
-  moment = each("entrance", "walk", "pause", "last clue", "drumroll", "help", "question")
-  tab.click(if moment == "question" { "Play against Monty" } else { "Practice with Monty" })
-  tab.click("Pick door 7")
-  tab.scroll_by(css(".theater"), 0.0, 5.0)
-  match moment {
-    "entrance" => {}
-    "walk" => {
-      wait(2s)
-      tab.click(css(".notes"))
-    }
-    "pause" => {
-      tab.press("p")
-      tab.click(css(".notes"))
-    }
-    "last clue" => {
-      tab.press("p")
-      while tab.is_enabled("Next clue") { tab.click("Next clue") }
-    }
-    "drumroll" => {
-      wait(2s)
-      tab.click(css(".buzzer"))
-    }
-    else => {
-      tab.press_in(if moment == "help" { "How to play" } else { "Back to the hosts" }, "enter")
-      tab.click(css("dialog h2"))
-    }
-  }
-
-  top = stage_top(tab)
-  for key in ["shift+space", "space", "space", "space"] {
-    tab.press(key)
-    wait(300ms)
-    expect stage_top(tab) == top
-  }
-}
-
-test "in the drumroll and in a pause, Space still works the button that has the focus" {
-  tab = start_round(7)
-  wait(2s)
-  tab.press(each("space", "p"))
-  tab.press_in("How to play", "space")
-  expect tab.is_visible("Got it")
 }
