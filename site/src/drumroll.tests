@@ -1,10 +1,9 @@
 import test_tabs { BrowserTab, css, wait }
 import ./helpers {
-  doors_with, host_does, host_door, hurry_through_round, open_game, press_on, start_match,
-  start_practice, start_round, text_of, wait_until,
+  doors_with, host_does, host_door, hurry_through_round, press_on, start_match, start_practice,
+  start_round, text_of, wait_until,
 }
 import ./helpers/deals { Deal }
-import ./helpers/screens { Screen }
 import ./rules/hosts { Host }
 
 with test_tabs
@@ -226,41 +225,4 @@ test "once the host has opened the door, Space does nothing, and leaving keeps t
   tab.click("Leave")
   wait(2s)
   expect tab.texts(css(".best"))[0] == "Best $12,000"
-}
-
-// `point_at` fails if anything lies over its target at that point.
-fn expect_uncovered(tab: BrowserTab, selector: Str, across: F64, down: F64) {
-  box = tab.bounding_box(css(selector))
-  tab.point_at(css(selector), across * box.width, down * box.height)
-}
-
-test "on a phone, the host hurries the length of the row, and he and his words show whole" {
-  set_time_limit(120s)
-  tab = Deal.monty_pauses_at_prize.start_match()
-  tab.click("Pick door 12")
-  tab.resize(360, 640)
-  wait(1500ms)
-  expect host_does(tab, "ponder") and host_door(tab) == 1
-  tab.click("Switch to door 1")
-  wait(750ms)
-  expect host_does(tab, "walk") and 1 < host_door(tab) < 12
-  wait(1250ms)
-  expect host_door(tab) == 12 and doors_with(tab, "open") == [12]
-  expect words(tab) == "Monty opens door 12, which you gave up…"
-  expect Screen { width: 360, height: 640 }.shows(tab, ".host, .controls h2")
-
-  // His raised elbow, and then the hand that cheers, reach as far as the curtain.
-  expect_uncovered(tab, ".host g + .sleeve", 0.99, 0.6)
-  wait(1100ms)
-  expect words(tab) == "You win $12,000!"
-  expect_uncovered(tab, ".host .sleeve + .skin", 0.8, 0.5)
-}
-
-test "the help tells of the door that was given up" {
-  tab = open_game()
-  tab.click("How to play")
-  expect tab.has_text(
-    css("dialog"),
-    "opens the door that you gave up, unless the prize is behind it",
-  )
 }

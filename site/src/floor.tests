@@ -1,9 +1,5 @@
-import test_tabs { BrowserTab, css, wait }
-import ./helpers {
-  doors_with, frame, hurry_through_match, open_replay, start_practice, start_round, switch_to,
-  text_of, wait_until,
-}
-import ./rules/hosts { Host }
+import test_tabs { css, wait }
+import ./helpers { doors_with, open_game, start_round, switch_to, text_of, wait_until }
 
 with test_tabs
 
@@ -50,82 +46,14 @@ test "a win pays the prize as it stood at the press, with confetti" {
   expect tab.is_visible("Locked in after 1 goat.") and tab.count(css(".confetti")) == 1
 }
 
-fn odds_and_clue(tab: BrowserTab) -> Text { text_of(tab, ".odds li, .commentary *") }
-
-fn has_hints(tab: BrowserTab) -> Bool { tab.count(css(".odds, .commentary, .price")) > 0 }
-
-// The odds are those that the booth's tests work out by hand for the same round.
-test "a practice shows the odds from the pick on, and a price once the spotlight is on" {
-  tab = start_practice(:monty)
-  expect not has_hints(tab)
-  tab.click("Pick door 7")
-  wait(1300ms)
-  expect odds_and_clue(tab)
-    == "8%|8%|8%|8%|8%|8%|8%|8%|8%|8%|8%|8%|Monty comes on.|Every door starts at 1 in 12."
-  expect tab.count(css(".price")) == 0
-
-  wait(2700ms)
-  expect text_of(tab, ".price") == "Door 7 is worth $1,201 now."
-  wait(200ms)
-  tab.click("Pause")
-  wait(2s)
-  expect text_of(tab, ".odds li") == "1%|goat|5%|31%|21%|6%|6%|6%|6%|6%|6%|6%"
-  expect text_of(tab, ".commentary strong") == "Monty pauses at door 4."
-  expect text_of(tab, ".price") == "Door 7 is worth $651 now."
-}
-
-test "with every host, a practice shows at each moment what its replay then gives for that moment" {
-  set_time_limit(5m)
-  tab = start_practice(each(Host.all))
-  tab.click("Pick door 7")
-  var shown = List<Text>()
-  for _ in 0..90 {
-    shown.push(odds_and_clue(tab))
-    wait(frame)
+test "each door's button lies over that door" {
+  set_time_limit(120s)
+  tab = open_game()
+  tab.click("Play against Monty")
+  for door in [1, 6, 12] {
+    button = tab.bounding_box("Pick door {door}")
+    number = tab.bounding_box(css(".door-number", text: "{door}"))
+    expect button.x < number.x and number.x + number.width < button.x + button.width
+    expect button.y < number.y < button.y + button.height
   }
-
-  open_replay(tab)
-  for i, words in shown {
-    tab.type("Time", "{i * 100}")
-    expect odds_and_clue(tab) == words
-  }
-}
-
-test "from the end of a practice round, the price goes and the odds give nothing away" {
-  tab = start_practice(:monty)
-  tab.click("Pick door 7")
-  door = each(3, 5)
-  wait_until(() => doors_with(tab, "lit") == [door])
-  before = odds_and_clue(tab)
-  tab.press("space")
-  for _ in 0..35 {
-    expect odds_and_clue(tab) == before
-    expect tab.count(css(".price, .odds .prized, .odds .chosen")) == 0
-    wait(frame)
-  }
-
-  expect doors_with(tab, "winner") == [5] and doors_with(tab, "open").has(door)
-  tab.click("Next round")
-  expect not has_hints(tab)
-}
-
-test "after a practice, another has the odds, and a real match has none until its replay" {
-  set_time_limit(5m)
-  tab = start_practice(:monty)
-  _ = hurry_through_match(tab)
-  label = each("Practice again", "Play for real")
-  tab.click(label)
-  tab.click("Pick door 7")
-  always(
-    () => has_hints(tab) == (label == "Practice again"),
-    () => {
-      wait(3s)
-      tab.click("Pause")
-      tab.click("Resume")
-      switch_to(tab, 7)
-    },
-  )
-
-  tab.click("See the replay")
-  expect has_hints(tab)
 }

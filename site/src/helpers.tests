@@ -119,3 +119,9 @@ pub fn hurry_to_last_drumroll(tab: BrowserTab) {
 pub fn hurry_through_match(tab: BrowserTab) -> List<Int> {
   List.filled_by(5, _ => hurry_through_round(tab))
 }
+
+// A test's tab always agrees to go, so each of these questions ends its match.
+pub fn asks_before_reload(tab: BrowserTab) -> Bool {
+  tab.reload()
+  tab.browser_messages() == ["Leave site?"]
+}

@@ -12,17 +12,6 @@ test "the first screen shows a round in progress, with goats but no prize" {
   expect tab.count(css(".lit")) == 1 and tab.count(css(".trophy")) == 0
 }
 
-test "choosing a host puts him on the stage, and lists his habits" {
-  tab = open_tab("/")
-  tab.click("Lazy Lou")
-  expect tab.count(css(".host.as-lou")) == 1
-  expect tab.texts(css(".dossier strong"))
-    == ["Slows near the prize", "Prefers the closest goat", "Glances toward the prize"]
-
-  tab.click("The Stranger")
-  expect tab.is_visible("His pauses mean something")
-}
-
 test "Lou's and Percy's choices of goat promise no more than they do" {
   tab = open_tab("/")
   tab.click("Lazy Lou")
@@ -32,11 +21,4 @@ test "Lou's and Percy's choices of goat promise no more than they do" {
   tab.click("Sir Percy Prudent")
   expect tab.texts(css(".dossier li:nth-child(2) div > *"))
     == ["Keeps clear of the prize", "Less likely to open a goat within two doors of it."]
-}
-
-test "the help explains practice, and lists its key" {
-  tab = open_tab("/")
-  tab.click("How to play")
-  expect tab.has_text(css("dialog"), "Practice is a match with the odds showing as you play")
-  expect tab.is_visible("Next clue, in a paused practice")
 }

@@ -1,8 +1,10 @@
 import test_tabs { BoundingBox, BrowserTab, css, wait }
 import ../helpers {
-  doors_with, host_does, host_door, start_match, start_practice, start_round, switch_to, wait_until,
+  doors_with, host_does, host_door, start_match, start_practice, start_round, switch_to, text_of,
+  wait_until,
 }
-import ../helpers/screens { windows }
+import ../helpers/deals { Deal }
+import ../helpers/screens { Screen, windows }
 import ../rules/doors { Door }
 
 with test_tabs
@@ -106,4 +108,31 @@ test "wherever the host glances, the arrow's point shows, and is on the side tha
 
   // These are the ones that come closest to a curtain.
   expect glances.has((1, true)) and glances.has((11, false)) and glances.has((12, false))
+}
+
+fn expect_uncovered(tab: BrowserTab, selector: Str, across: F64, down: F64) {
+  box = tab.bounding_box(css(selector))
+  tab.point_at(css(selector), across * box.width, down * box.height)
+}
+
+test "on a phone, the host hurries the length of the row, and he and his words show whole" {
+  set_time_limit(120s)
+  tab = Deal.monty_pauses_at_prize.start_match()
+  tab.click("Pick door 12")
+  tab.resize(360, 640)
+  wait(1500ms)
+  expect host_does(tab, "ponder") and host_door(tab) == 1
+  tab.click("Switch to door 1")
+  wait(750ms)
+  expect host_does(tab, "walk") and 1 < host_door(tab) < 12
+  wait(1250ms)
+  expect host_door(tab) == 12 and doors_with(tab, "open") == [12]
+  expect text_of(tab, ".controls h2") == "Monty opens door 12, which you gave up…"
+  expect Screen { width: 360, height: 640 }.shows(tab, ".host, .controls h2")
+
+  // His raised elbow, and then the hand that cheers, reach as far as the curtain.
+  expect_uncovered(tab, ".host g + .sleeve", 0.99, 0.6)
+  wait(1100ms)
+  expect text_of(tab, ".controls h2") == "You win $12,000!"
+  expect_uncovered(tab, ".host .sleeve + .skin", 0.8, 0.5)
 }

@@ -153,3 +153,12 @@ test "the graph marks each tell at its door and its time" {
   expect tab.attribute(css(".evidence .opening"), "d") == "M 195 392 m -16 0 h 32"
   expect tab.attribute(css(".evidence .pause"), "d") == "M 375 836 h 0.01"
 }
+
+test "for someone who asks for less motion, the replay opens at its end" {
+  set_time_limit(120s)
+  tab = start_round(7)
+  tab.set_reduced_motion(true)
+  wait(2s)
+  open_replay(tab)
+  expect tab.is_visible("Play") and doors_with(tab, "winner").size == 1
+}

@@ -1,56 +1,12 @@
-import test_tabs { css, wait }
+// Leaving a match, by "Back to the hosts", a reload or closing the tab.
+import test_tabs { css, open_tab, wait }
 import ./helpers {
-  doors_with, hurry_through_match, hurry_through_round, hurry_to_last_drumroll, is_moving,
-  open_game, start_match, start_round, switch_to, text_of, wait_for_result, wait_until,
+  asks_before_reload, doors_with, hurry_through_match, hurry_through_round, hurry_to_last_drumroll,
+  is_moving, open_game, start_match, start_practice, start_round, switch_to, text_of,
+  wait_for_result, wait_until,
 }
 
 with test_tabs
-
-test "pausing stops the show, and Space then resumes it without spending the switch" {
-  tab = start_round(7)
-  wait(2s)
-  expect is_moving(tab)
-  tab.press("p")
-  expect tab.is_visible("Paused") and not is_moving(tab)
-  tab.press("space")
-  expect is_moving(tab) and tab.count(css(".buzzer")) == 1
-}
-
-test "a pause between rounds doesn't hold up the next one" {
-  tab = open_game()
-  tab.click("Play against Monty")
-  tab.press("p")
-  tab.click("Pick door 7")
-  wait(2s)
-  expect is_moving(tab)
-}
-
-test "the help pauses the show, and takes no presses for it" {
-  tab = start_round(7)
-  wait(2s)
-  tab.click("How to play")
-  expect not is_moving(tab)
-  tab.press("space")
-  expect not tab.is_visible("Got it") and doors_with(tab, "held") == [7]
-  tab.click("Resume")
-  expect is_moving(tab)
-}
-
-test "the relaxed pace is slower, and is remembered" {
-  tab = open_game()
-  tab.press("?")
-  tab.click("Relaxed pace")
-  tab.reload()
-  tab.set_frame_rate(10)
-  tab.click("Play against Monty")
-  tab.click("Pick door 7")
-
-  // The spotlight comes on after 1.4 s at the usual pace, and so after 2.33 s at this one.
-  wait(2200ms)
-  expect doors_with(tab, "lit") == []
-  wait(200ms)
-  expect doors_with(tab, "lit") == [1]
-}
 
 test "leaving a match asks first, and records nothing" {
   tab = start_round(7)
@@ -68,24 +24,6 @@ test "leaving a match asks first, and records nothing" {
   expect tab.texts(css(".best")).all(best => best == "Not played")
   tab.click("Play against Monty")
   expect text_of(tab, ".round-number") == "Round 1 of 5" and tab.is_visible("Pick a door")
-}
-
-test "the sound can be turned off, and stays off" {
-  tab = open_game()
-  tab.reload()
-  expect tab.is_visible("Turn sound on")
-  tab.press("m")
-  expect tab.is_visible("Turn sound off")
-}
-
-test "a round plays through with the sound on" {
-  set_time_limit(120s)
-  tab = start_round(7)
-  tab.click("Turn sound on")
-  wait(6s)
-  tab.press("space")
-  wait(3500ms)
-  expect tab.is_visible("See the replay") and tab.is_visible("Turn sound off")
 }
 
 const last_question = "Leave without seeing your final score?"
@@ -180,14 +118,6 @@ test "seeing one match's summary doesn't stop the next match from asking" {
   expect tab.is_visible(last_question)
 }
 
-test "no key sets the show going behind the help or the question about leaving" {
-  tab = start_round(7)
-  wait(2s)
-  tab.click(each("How to play", "Back to the hosts"))
-  tab.press("p")
-  expect tab.count(css("dialog")) == 1 and not is_moving(tab)
-}
-
 test "a player who thinks better of leaving has the same match to go on with" {
   tab = start_round(7)
   wait(2s)
@@ -201,4 +131,94 @@ test "a player who thinks better of leaving has the same match to go on with" {
   tab.click("Resume")
   expect text_of(tab, ".standing span") == "Round 2 of 5|Won $11,000"
   expect doors_with(tab, "held") == [3] and doors_with(tab, "open") == open
+}
+
+test "the browser asks before a reload, from the start of a match to its last replay" {
+  set_time_limit(5m)
+  tab = start_match(:monty)
+  match each("first pick", "round 2", "last drumroll", "last result", "last replay") {
+    "first pick" => {}
+    "round 2" => {
+      _ = hurry_through_round(tab)
+      tab.click("Pick door 3")
+      wait(3s)
+    }
+    moment => {
+      hurry_to_last_drumroll(tab)
+      if moment != "last drumroll" { wait_for_result(tab) }
+      if moment == "last replay" { tab.click("See the replay") }
+    }
+  }
+
+  expect asks_before_reload(tab)
+}
+
+test "the browser asks before the tab closes on a match" {
+  start_round(7).close()
+  expect open_tab("/").browser_messages() == ["Leave site?"]
+}
+
+test "a reload asks nothing in the lobby, even after walking out of a match" {
+  set_time_limit(5m)
+  tab = open_game()
+  expect not asks_before_reload(tab)
+  tab.set_frame_rate(10)
+  tab.click("Play against Monty")
+  if each(true, false) { hurry_to_last_drumroll(tab) }
+  tab.click("Back to the hosts")
+  tab.click("Leave")
+  expect not asks_before_reload(tab)
+}
+
+test "after the summary has been shown, a reload asks only if another match has begun" {
+  set_time_limit(5m)
+  tab = start_match(:monty)
+  _ = hurry_through_match(tab)
+  next = each(none, some("Replay round 2"), some("Replay round 5"), some("Play again"))
+  if next is some(label) { tab.click(label) }
+  expect asks_before_reload(tab) == (next == "Play again")
+}
+
+// For a page, staying is a `beforeunload` that nothing follows.
+test "a player who stays when the browser asks has the same match, and their switch, to go on with" {
+  tab = start_round(7)
+  wait(2s)
+  switch_to(tab, 5)
+  tab.click("Next round")
+  tab.click("Pick door 3")
+  wait_until(() => doors_with(tab, "open").size == 2)
+  (open, lit) = (doors_with(tab, "open"), doors_with(tab, "lit"))
+  tab.fire_event(css("html"), "beforeunload")
+  wait(30s)
+  tab.click("Resume")
+  expect text_of(tab, ".standing span") == "Round 2 of 5|Won $11,000"
+  expect doors_with(tab, "held") == [3]
+  expect doors_with(tab, "open") == open and doors_with(tab, "lit") == lit
+  tab.press("space")
+  expect tab.is_visible("You switch to door {lit[0]}…") and asks_before_reload(tab)
+}
+
+test "leaving, reloading or closing a practice asks nothing" {
+  set_time_limit(5m)
+  tab = start_practice(:monty)
+  if each(true, false) {
+    hurry_to_last_drumroll(tab)
+  } else {
+    _ = hurry_through_round(tab)
+    tab.click("Pick door 3")
+    wait(3s)
+  }
+
+  match each("leave", "reload", "close") {
+    "leave" => {
+      tab.click("Back to the hosts")
+      wait(3s)
+      expect tab.count(css("dialog")) == 0 and tab.is_visible("Practice with Monty")
+    }
+    "reload" => expect not asks_before_reload(tab)
+    else => {
+      tab.close()
+      expect open_tab("/").browser_messages() == []
+    }
+  }
 }

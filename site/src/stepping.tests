@@ -1,6 +1,8 @@
+// Stepping through a paused practice, by Next clue or N.
 import test_tabs { BrowserTab, css, wait }
 import ./helpers { doors_with, start_practice, start_round, switch_to, text_of, wait_for_result }
 import ./helpers/deals { Deal }
+import ./helpers/screens { fits_across }
 import ./rules/hosts { Host }
 
 with test_tabs
@@ -185,4 +187,18 @@ test "a real match has no Next clue on the stage, and ignores N" {
   lit = doors_with(tab, "lit")
   expect ignores_n(tab) and doors_with(tab, "lit") == lit
   expect text_of(tab, ".controls button") == "Resume"
+}
+
+test "once Next clue is disabled, pressing it once more doesn't resume, but P still does" {
+  set_time_limit(5m)
+  tab = start_practice(:lou)
+  expect fits_across(tab)
+  tab.click("Pick door 7")
+  tab.click("Pause")
+  while tab.is_enabled("Next clue") { tab.click("Next clue") }
+
+  tab.press("space")
+  expect tab.is_visible("Paused")
+  tab.press("p")
+  expect tab.is_visible("Last call! You keep door 7 in 6…")
 }
