@@ -89,6 +89,12 @@ pub fn host_door(tab: BrowserTab) -> Int {
 
 pub fn host_does(tab: BrowserTab, gesture: Str) -> Bool { tab.count(css(".does-{gesture}")) == 1 }
 
+// The host's place and gesture, and which doors are open and lit.
+pub fn stage_picture(tab: BrowserTab) -> Text {
+  host = ["class", "transform"].map(name => tab.attribute(css(".host"), name) else "").join(" ")
+  "{host} {text_of(tab, ".open .door-number")} lit {text_of(tab, ".lit .door-number")}"
+}
+
 // Presses on whichever door is lit, and goes on to the replay.
 pub fn open_replay(tab: BrowserTab) {
   tab.press("space")

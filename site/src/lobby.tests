@@ -1,4 +1,5 @@
-import test_tabs { css, open_tab, wait }
+import test_tabs { css, open_blank_tab, open_tab, wait }
+import ./helpers { doors_with, stage_picture }
 import ./rules/doors
 
 with test_tabs
@@ -21,4 +22,16 @@ test "Lou's and Percy's choices of goat promise no more than they do" {
   tab.click("Sir Percy Prudent")
   expect tab.texts(css(".dossier li:nth-child(2) div > *"))
     == ["Keeps clear of the prize", "Less likely to open a goat within two doors of it."]
+}
+
+test "for someone who asks for less motion, the lobby's round stands still partway through" {
+  set_time_limit(120s)
+  tab = open_blank_tab()
+  tab.set_reduced_motion(true)
+  tab.visit("/")
+  tab.set_frame_rate(10)
+  before = stage_picture(tab)
+  expect doors_with(tab, "lit").size == 1 and doors_with(tab, "open") != []
+  wait(10s)
+  expect stage_picture(tab) == before
 }

@@ -220,6 +220,14 @@ test "a key that's held on the big button takes the door that it came down on" {
   expect doors_with(tab, "held") == [1]
 }
 
+test "a right click on the big button is no press, and nor is Alt+Space" {
+  set_time_limit(120s)
+  tab = start_round(7)
+  wait(2s)
+  if each(true, false) { tab.right_click(css(".buzzer")) } else { tab.press("alt+space") }
+  expect doors_with(tab, "held") == [7] and tab.count(css(".buzzer")) == 1 and is_moving(tab)
+}
+
 test "holding Enter down after picking doesn't spend the switch" {
   tab = open_game()
   tab.click("Play against Monty")

@@ -1,5 +1,7 @@
 import test_tabs { css, open_tab, wait }
-import ./helpers { hurry_through_round, start_match, text_of, wait_for_result }
+import ./helpers {
+  hurry_through_match, hurry_through_round, open_game, start_match, text_of, wait_for_result,
+}
 
 with test_tabs
 
@@ -22,4 +24,19 @@ test "two tabs that finish their matches at the same moment keep both scores" {
     tab.reload()
     expect tab.texts(css(".best"))[..3] == ["Best {won[0]}", "Not played", "Best {won[1]}"]
   }
+}
+
+test "scores that can't be read count as none, and the next match is saved in their place" {
+  set_time_limit(5m)
+  tab = open_game()
+  tab.store(:local, "records", "not json")
+  tab.reload()
+  tab.set_frame_rate(10)
+  expect tab.texts(css(".best")) == List.filled(6, "Not played")
+
+  tab.click("Play against Monty")
+  _ = hurry_through_match(tab)
+  won = text_of(tab, ".total h2 strong")
+  tab.reload()
+  expect tab.texts(css(".best"))[0] == "Best {won}"
 }

@@ -157,6 +157,18 @@ test "after a step, Space resumes without spending the switch" {
   expect tab.is_visible("Switch to door 1") and doors_with(tab, "held") == [7]
 }
 
+test "holding N down steps only once" {
+  tab = start_practice(:monty)
+  pick_and_pause(tab)
+  tab.key_down("n")
+  for _ in 0..3 { tab.key_repeat("n") }
+
+  tab.key_up("n")
+  expect text_of(tab, ".commentary strong") == "Monty leaves door 1 shut."
+  tab.press("n")
+  expect text_of(tab, ".commentary strong") == "Monty opens door 2."
+}
+
 fn ignores_n(tab: BrowserTab) -> Bool {
   before = tab.screen()
   tab.press("n")

@@ -1,5 +1,8 @@
 import test_tabs { BrowserTab, css, wait }
-import ./helpers { doors_with, drumroll_time, go_onward, open_game, switch_to, text_of, wait_until }
+import ./helpers {
+  doors_with, drumroll_time, go_onward, hurry_through_match, open_game, start_match, switch_to,
+  text_of, wait_until,
+}
 
 with test_tabs
 
@@ -153,4 +156,44 @@ test "a practice's summary has no stars and no word of a best, even just after a
   expect text_of(tab, ".total button") == "Practice again|Play for real|Choose another host"
   tab.click("Choose another host")
   expect tab.is_visible("Practice with Monty")
+}
+
+test "a first match that wins nothing is a best of $0, though its summary doesn't say so" {
+  set_time_limit(5m)
+  tab = start_match(:monty)
+  _ = hurry_through_match(tab)
+  expect text_of(tab, ".total h2") == "You took $0 from Monty"
+  expect text_of(tab, ".remarks").ends_with("The next star is at $10,000.")
+  expect not tab.has_text(css(".remarks"), "best")
+  tab.click("Choose another host")
+  expect tab.texts(css(".best"))[0] == "Best $0"
+}
+
+test "a match that only equals the best isn't called one, and three stars have no next" {
+  set_time_limit(5m)
+  tab = open_game()
+  tab.store(:local, "records", `{"best": {"monty": 35000}}`)
+  tab.click("Play against Monty")
+  for _ in 0..5 {
+    tab.click("Pick door 7")
+    switch_to(tab, 5)
+    go_onward(tab)
+  }
+
+  expect text_of(tab, ".total h2") == "You took $35,000 from Monty"
+  expect tab.count(css(".earned")) == 3
+  expect not tab.has_text(css(".remarks"), "best") and not tab.has_text(css(".remarks"), "star")
+}
+
+test "the rounds sort either way, ties stay in order, and each link is still to its own round" {
+  set_time_limit(5m)
+  tab = start_match(:monty)
+  expect hurry_through_match(tab) == [5, 5, 10, 4, 5]
+  for order in [[4, 1, 2, 5, 3], [3, 1, 2, 5, 4]] {
+    tab.click("Prize door")
+    expect column(tab, 1) == order.map(number => "Replay {number}")
+  }
+
+  tab.click(css("tbody tr:first-child button"))
+  expect text_of(tab, ".round-number") == "Round 3 of 5" and tab.count(css(".booth")) == 1
 }

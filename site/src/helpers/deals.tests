@@ -16,6 +16,7 @@ with test_tabs
 // write 0 and run `stet test site/src/helpers/deals.tests`. The failure gives the right one.
 pub table Deal               | host: Host | prize_door: Int | deals_before: Int | clues: Str {
   monty_pauses_at_prize      | :monty     | 1               | 12                | "pauses 1"
+  monty_pauses_before_prize  | :monty     | 2               | 19                | "pauses 1"
   monty_lingers_at_prize     | :monty     | 1               | 76                | "pauses 1, lingers 1"
   monty_lingers_before_prize | :monty     | 2               | 39                | "pauses 1, lingers 1, leaves 1"
   monty_hides_it_at_three    | :monty     | 3               | 17                | "leaves 1, pauses 2, opens 2"

@@ -1,12 +1,7 @@
-import test_tabs { BrowserTab, css, wait }
-import ../helpers { doors_with, frame, open_replay, start_round, text_of }
+import test_tabs { css, wait }
+import ../helpers { doors_with, frame, open_replay, stage_picture, start_round, text_of }
 
 with test_tabs
-
-fn stage_picture(tab: BrowserTab) -> Text {
-  host = ["class", "transform"].map(name => tab.attribute(css(".host"), name) else "").join(" ")
-  "{host} {text_of(tab, ".open .door-number")} lit {text_of(tab, ".lit .door-number")}"
-}
 
 test "the replay shows just what was on the stage at each moment" {
   tab = start_round(7)

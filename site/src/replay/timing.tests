@@ -16,6 +16,8 @@ test "the graph's lines step at each clue" {
     == "M 0 150 H 0.0 V 0.0 H 140.0 V 12.5 H 280 V 150"
 }
 
+fn verdict_shown(tab: BrowserTab) -> Text { text_of(tab, ".timing hgroup *") }
+
 // In this round Monty pauses at door 4 at 4.2 s, which gives it odds of 31.16%, and lingers there
 // at 5.1 s, which gives it 62.79%. One goat is out. The spotlight is past door 4 by then, so its
 // best was a far door just before the pause, at 10.92%.
@@ -100,9 +102,60 @@ test "a press that catches such an offer gets all of its worth" with test_tabs {
   expect tab.is_visible("The spotlight never offered you anything better.")
 }
 
-const no_verdict = "If you'd known his habits|These odds use habits that you hadn't been told."
+test "with no good bet, a loss is a shot in the dark, and a win is a lucky guess" with test_tabs {
+  (press_at, verdict, offer, won) = each(
+    (1500ms, "A shot in the dark", "3% odds on $12,000, worth $342", "$0"),
+    (3300ms, "A lucky guess", "10% odds on $11,000, worth $1,107", "$11,000"),
+  )
+  tab = start_round(7)
+  wait(press_at)
+  open_replay(tab)
+  expect verdict_shown(tab) == "{verdict}|No door was a good bet when you chose."
+  expect text_of(tab, ".offer.yours small") == offer and text_of(tab, ".winnings") == won
+}
 
-fn verdict_shown(tab: BrowserTab) -> Text { text_of(tab, ".timing hgroup *") }
+test "a press on the favorite that loses is a good call" with test_tabs {
+  set_time_limit(120s)
+  tab = replay_of_press(:monty_pauses_before_prize, 1500ms)
+  expect verdict_shown(tab) == "Good call, bad luck|You followed the clues, and in good time."
+  expect text_of(tab, ".offer.yours small") == "35% odds on $12,000, worth $4,229"
+  expect text_of(tab, ".winnings") == "$0"
+}
+
+test "a win on a door that the clues didn't favor is against the odds" with test_tabs {
+  set_time_limit(120s)
+  tab = replay_of_press(:monty_pauses_before_prize, 2s)
+  expect verdict_shown(tab) == "Against the odds|The clues favored door 1."
+  expect text_of(tab, ".offer.yours small") == "17% odds on $12,000, worth $2,057"
+  expect text_of(tab, ".offer.best strong") == "Best press: door 1 at 1.4 s"
+  expect text_of(tab, ".winnings") == "$12,000"
+}
+
+fn offer_figures(reading: Reading, door: Door) -> List<Text> {
+  [
+    percent(reading.odds.of(door)),
+    dollars(reading.stage.prize()),
+    rough_dollars(reading.worth(door)),
+  ]
+}
+
+// Lou opens door 1, glances right, pauses and lingers at door 2, walks past door 3 and pauses at
+// door 4. Only one deal in 7,000 does that, which is too few to pass over the others on the page.
+test "a press on the favorite after its odds have fallen is well read, but late" {
+  round = rules.pressed_after(:lou, 2, "o>w plw w p", 7000)
+  outcome = round.outcome else panic("the press did nothing")
+  replay = round.replay()
+  expect outcome.choice == 2
+  expect remarks(judge(Contest(:lou, 0), replay, 2), outcome)
+    == ("Well read, but late", "You could have had a better deal sooner.")
+  expect offer_figures(replay.final_reading(), 2) == ["53%", "$11,000", "$5,857"]
+
+  best = replay.better_offer(2) else panic("nothing was better")
+  expect best.stage.spotlight == 2 and seconds(best.at) == "6.6 s"
+  expect offer_figures(best, 2) == ["77%", "$11,000", "$8,422"]
+}
+
+const no_verdict = "If you'd known his habits|These odds use habits that you hadn't been told."
 
 // The odds under the doors at the press, in whole percent.
 fn last_odds(tab: BrowserTab) -> List<Int> {

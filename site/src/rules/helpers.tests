@@ -1,7 +1,7 @@
 import ./doors { Door }
 import ./footage { Footage, Shot }
 import ./habits { Habits }
-import ./hosts { known_habits }
+import ./hosts { Host, known_habits }
 import ./round { Round }
 import ./stage { Move, Stage }
 
@@ -46,4 +46,19 @@ pub fn whole_round(habits: Habits, prize: Door, pick: Door, seed: Int) -> Round 
   var round = Round(habits, prize, pick, seed)
   round.advance(3_600_000)
   round
+}
+
+// Finds a round from door 7 in which the host has done just this after `ms`, and presses then.
+pub fn pressed_after(host: Host, prize: Door, script: Str, ms: Int) -> Round {
+  habits = known_habits(host) else panic("his habits are secret")
+  for seed in 0..100_000 {
+    var round = Round(habits, prize, 7, seed)
+    round.advance(ms)
+    moves = round.footage.shots.filter(shot => shot.is_new_move).map(shot => shot.stage.move)
+    if moves != moves_of(script) { continue }
+    round.press()
+    return round
+  }
+
+  panic("he never does that")
 }

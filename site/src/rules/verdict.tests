@@ -1,6 +1,5 @@
-import ./helpers { footage_of, montys_habits, moves_of }
+import ./helpers { footage_of, montys_habits, pressed_after }
 import ./hosts { Host }
-import ./round { Round }
 
 // The spotlight rests on door 1 throughout.
 fn verdict_on(script: Str, choice: Door) -> Verdict {
@@ -14,19 +13,11 @@ expect verdict_on("pl", 5) == :wrong_door(1)
 // Door 1 is still the favorite, but five goats have halved the prize since it became so.
 expect verdict_on("plw ow ow ow ow o", 1) == :late
 
-// Finds a round in which the host does just this by 7.7 s, when the player presses on door 2.
+// The player presses at 7.7 s, when door 2 is lit.
 fn replay_of(host: Host, prize: Door, script: Str) -> Replay {
-  for seed in 0..100_000 {
-    var round = Round(Contest(host, 0).habits, prize, 7, seed)
-    round.advance(7700)
-    moves = round.footage.shots.filter(shot => shot.is_new_move).map(shot => shot.stage.move)
-    if moves != moves_of(script) { continue }
-    round.press()
-    expect round.outcome?.choice == 2
-    return round.replay()
-  }
-
-  panic("he never does that")
+  round = pressed_after(host, prize, script, 7700)
+  expect round.outcome?.choice == 2
+  round.replay()
 }
 
 test "a press isn't late for missing an offer that lasted 0.06 s" {
