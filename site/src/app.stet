@@ -1,12 +1,12 @@
 // A game of twelve doors, one switch, and a host who can't keep a straight face.
 import widgets/dialog
 import widgets/tooltips
-import ./clicks
 import ./floor { Floor }
 import ./game
 import ./help { Help }
 import ./keys
 import ./lobby { Lobby }
+import ./press
 import ./replay/booth { Booth }
 import ./rules/show { Show }
 import ./saved
@@ -32,7 +32,14 @@ task show_the_stage {
 }
 
 view Page() {
-  <main class="studio dark" on.keydown={keys.hear(event)} on.pointerup={clicks.note_release(event)}>
+  <main
+    class="studio dark"
+    on.keydown={
+      press.hear_key(event)
+      keys.hear(event)
+    }
+    on.pointerup={press.hear_pointer_up(event)}
+  >
     <TopBar/>
     match game.phase {
       :lobby => <Lobby/>

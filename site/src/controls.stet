@@ -1,7 +1,7 @@
 // The middle of the console: what the player is asked to do next.
 import browser
-import ./clicks
 import ./game
+import ./press
 import ./rules/round { Outcome, Round }
 import ./words { dollars }
 
@@ -44,19 +44,10 @@ view Paused() {
   </div>
 }
 
-// Space with another key down is no shortcut, and the browser would make it a click on release.
-fn press_on_space(event: KeyEvent) {
-  if event.key != " " { return }
-  event.prevent_default()
-  if not (event.repeat or event.alt or event.meta) { game.press() }
-}
-
+// The big button. What counts as a press on it is in press.stet.
 view Buzzer(round: Round) {
   live lit = round.stage.spotlight
 
-  // A press counts as it comes down, and never as it's let go. So the only clicks that count are
-  // those that no pointer made, which come from Enter or a screen reader. A release here isn't
-  // noted as half of a double click, so that an early press can't spoil the next one.
   // `key` draws the button afresh as the spotlight comes on, when it can take the focus.
   <button
     class="plain buzzer"
@@ -64,10 +55,8 @@ view Buzzer(round: Round) {
     disabled={not round.can_press()}
     key={round.can_press()}
     on.mount={focus_in_place(element)}
-    on.pointerdown={if event.button == 0 and not clicks.is_second_half(event) { game.press() }}
-    on.pointerup={event.stop_propagation()}
-    on.keydown={press_on_space(event)}
-    on.click={if event.click_count == 0 { game.press() }}
+    on.pointerdown={press.hear_pointer_down(event)}
+    on.click={press.hear_click(event)}
   >
     if not round.can_press() {
       "Here he comes…"

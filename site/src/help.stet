@@ -48,7 +48,7 @@ pub view Help() {
         "door is worth. Pause it, and “Next clue” steps to the next thing that he gives away. "
         "It earns no stars, and never changes your scores."
       </p>
-      <shortcuts.Sheet commands={keys.all_commands()}/>
+      <shortcuts.Sheet commands={keys.listed()}/>
       <label>
         <input
           type="checkbox"

@@ -10,6 +10,18 @@ test "the help explains practice, and lists its key" {
   expect tab.is_visible("Next clue, in a paused practice")
 }
 
+test "the help lists Space with the shortcuts" {
+  tab = open_game()
+  tab.click("How to play")
+  expect tab.texts(css("dialog dt")) == [
+    "Switch to the lit door",
+    "Pause or resume",
+    "Next clue, in a paused practice",
+    "Sound on or off",
+    "How to play",
+  ]
+}
+
 test "the help tells of the door that was given up" {
   tab = open_game()
   tab.click("How to play")

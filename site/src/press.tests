@@ -228,6 +228,14 @@ test "a right click on the big button is no press, and nor is Alt+Space" {
   expect doors_with(tab, "held") == [7] and tab.count(css(".buzzer")) == 1 and is_moving(tab)
 }
 
+test "while the host walks, Space alone is the press wherever the focus is" {
+  tab = start_round(7)
+  wait(2s)
+  if each(true, false) { tab.focus("How to play") } else { tab.click(css(".notes")) }
+  tab.press("space")
+  expect tab.is_visible("You switch to door 3…") and not tab.is_visible("Got it")
+}
+
 test "holding Enter down after picking doesn't spend the switch" {
   tab = open_game()
   tab.click("Play against Monty")

@@ -1,6 +1,6 @@
 // The replay's main graph: what the evidence said about each door at every moment.
 import ../art/scene { door_x, width }
-import ../clicks
+import ../press
 import ../rules/doors { all_doors }
 import ../rules/replay { Reading, Replay }
 import ../rules/round { Outcome }
@@ -29,7 +29,7 @@ pub view Evidence(replay: Replay, outcome: Outcome, at: Int, on.seek: Int) {
 
   // A finger has to tap, since dragging one scrolls the page. The keyboard has the slider.
   fn drag_to(event: PointerEvent) {
-    if not event.touch and not clicks.is_second_half(event) { seek_to(event) }
+    if not event.touch and not press.is_second_half(event) { seek_to(event) }
   }
 
   <div
