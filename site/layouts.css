@@ -9,7 +9,7 @@
    layouts come four trims, which several of them share:
 
        narrow      900 wide or less           a smaller prize meter
-       phone       640 wide or less           a taller stage, and a smaller title
+       phone       640 wide or less           a taller stage, a smaller title and smaller odds
        short       639 high or less           smaller gaps and words
        landscape   short, and 568 or wider    the hints beside the controls, and a one-row top bar
 
@@ -75,7 +75,7 @@
 /* ---- The layouts ---- */
 
 /* Each gives its figures for a real match, and then those that differ in a practice. The stage is
-   `.practice` from the start of a round, but the console isn't `.coached` until the pick.
+   `.practice` from the start of a round, but the console isn't `.with-hints` until the pick.
    --controls-height has to hold the big button and the line under it. */
 
 /* Desktop: the habits, controls and prize side by side, under a practice's hints. */
@@ -86,7 +86,7 @@
     --console-columns: 1fr 1.15fr 1fr; --habits-order: 0;
     --buzzer-height: 5.6rem; --controls-height: 8rem; --spare: 1.65rem;
   }
-  .practice, .coached { --hints-height: 4.2rem; --spare: 1.85rem; }
+  .practice, .with-hints { --hints-height: 4.2rem; --spare: 1.85rem; }
 }
 
 /* Upright: one column, with the habits last. */
@@ -96,11 +96,11 @@
     --console-columns: 1fr; --habits-order: 1;
     --buzzer-height: 5.6rem; --controls-height: 8rem; --spare: 1.15rem;
   }
-  .practice, .coached {
+  .practice, .with-hints {
     --hints-height: 7rem; --console-gap: 0.6rem;
     --buzzer-height: 3.4rem; --controls-height: 5.8rem; --spare: 2.25rem;
   }
-  .console .coaching { grid-template: 1fr 1.6rem / 1fr; }
+  .console .hints { grid-template: 1fr 1.6rem / 1fr; }
   .console .price { align-self: start; font-size: 1rem; }
 }
 
@@ -111,7 +111,7 @@
     --console-columns: 1fr; --habits-order: 1;
     --buzzer-height: 5.6rem; --controls-height: 8rem; --spare: 2.55rem;
   }
-  .practice, .coached {
+  .practice, .with-hints {
     --hints-height: 6rem; --console-gap: 0.4rem;
     --buzzer-height: 3.4rem; --controls-height: 6rem; --spare: 0.15rem;
   }
@@ -125,7 +125,7 @@
     --console-columns: 1fr; --habits-order: 1;
     --buzzer-height: 5.6rem; --controls-height: 8rem; --spare: 4.05rem;
   }
-  .practice, .coached {
+  .practice, .with-hints {
     --hints-height: 6rem; --console-columns: 1.1fr 1fr; --console-gap: 0.4rem;
     --buzzer-height: 3.4rem; --controls-height: 6rem; --spare: 0.65rem;
   }
@@ -139,7 +139,7 @@
     --console-columns: 1fr 1.15fr 1fr; --habits-order: 0;
     --buzzer-height: 5.6rem; --controls-height: 8rem; --spare: 3.05rem;
   }
-  .practice, .coached {
+  .practice, .with-hints {
     --hints-height: 6rem; --console-columns: 1.1fr 1fr; --console-gap: 0.4rem; --habits-order: 1;
     --buzzer-height: 3.4rem; --controls-height: 6rem; --spare: 1.35rem;
   }
@@ -153,10 +153,12 @@
     --console-columns: 1fr 1fr; --habits-order: 1;
     --buzzer-height: 3rem; --controls-height: 6rem; --spare: 0.65rem;
   }
-  .practice, .coached { --hints-height: 6rem; --console-columns: 1.1fr 1fr; --console-gap: 0.4rem; }
+  .practice, .with-hints {
+    --hints-height: 6rem; --console-columns: 1.1fr 1fr; --console-gap: 0.4rem;
+  }
   .notes .legend { display: none; }
   .console .meter { padding-block: 0.3rem; }
-  .console .habits, .coached .meter { grid-column: 1 / -1; }
+  .console .habits, .with-hints .meter { grid-column: 1 / -1; }
 }
 
 /* Tiny: one column, and the marks with no legend. A round needn't fit here. */
@@ -167,7 +169,7 @@
     --console-columns: 1fr; --habits-order: 1;
     --buzzer-height: 3rem; --controls-height: 8rem; --spare: 5.65rem;
   }
-  .practice, .coached {
+  .practice, .with-hints {
     --hints-height: 6rem; --console-gap: 0.4rem; --controls-height: 6rem; --spare: 3.25rem;
   }
   .notes .legend { display: none; }
@@ -185,7 +187,7 @@
 @media (width <= 900px) {
   .console .prize { font-size: 1.7rem; }
   .console .ladder { height: 2.8rem; }
-  .console .coaching { padding-inline: 0.6rem; }
+  .console .hints { padding-inline: 0.6rem; }
 }
 
 /* Phone. The score goes in a second row of the top bar, unless the window is landscape too. */
@@ -194,12 +196,13 @@
   .studio .top-bar { column-gap: 0; }
   .top-bar h1 { font-size: min(1.15rem, 4.5vw); }
   .top-bar .standing { order: 1; width: 100%; }
+  .proscenium .odds { font-size: 0.68rem; }
 }
 
 /* Short */
 @media (height <= 639px) {
   :root { --page-top: 0.3rem; --page-gap: 0.3rem; }
-  .console .coaching { grid-template: 1fr 1.3rem / 1fr; font-size: 0.9rem; line-height: 1.2; }
+  .console .hints { grid-template: 1fr 1.3rem / 1fr; font-size: 0.9rem; line-height: 1.2; }
   .console .price { align-self: start; font-size: 0.9rem; }
   .console .controls { gap: 0.3rem; }
   .controls h2 { font-size: 1.3rem; line-height: 1.1; }
@@ -211,7 +214,7 @@
 /* Landscape */
 @media (height <= 639px) and (width >= 568px) {
   .practice { --hints-room: 0rem; }
-  .console .coaching { grid-column: auto; font-size: min(0.9rem, 2.25vw); }
+  .console .hints { grid-column: auto; font-size: min(0.9rem, 2.25vw); }
 
   /* In a narrow window, the top bar has to be squeezed to stay in one row. */
   @media (width <= 900px) {

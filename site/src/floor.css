@@ -8,7 +8,7 @@
 .habits { display: grid; order: var(--habits-order); align-content: center; }
 
 /* Its height is fixed, with room for the longest clue, so that the button below it never moves. */
-.coaching {
+.hints {
   display: grid;
   grid-column: 1 / -1;
   grid-template-columns: 1fr auto;

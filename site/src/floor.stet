@@ -1,12 +1,12 @@
 // The studio floor, where a round is played.
 import ./art/scene { Scene, scene_of }
 import ./art/theater { Theater }
+import ./commentary { Commentary }
 import ./controls { Controls }
 import ./dossier { Dossier }
 import ./game
 import ./notes { Notes }
-import ./replay/commentary { Commentary }
-import ./replay/evidence { OddsRow }
+import ./odds_row { OddsRow }
 import ./rules/doors { Reveals, all_doors, last_reveal, prize_after }
 import ./rules/hints { Hints }
 import ./words { dollars, rough_dollars }
@@ -25,8 +25,8 @@ pub view Floor() {
     if @hints is some(hints) { <OddsRow reading={hints.reading} outcome={none}/> }
     <Notes footage={@round?.footage}/>
   </div>
-  <div class="console" class.coached={@hints is not none}>
-    if @hints is some(hints) { <Coaching name={@host.first_name} hints={hints}/> }
+  <div class="console" class.with-hints={@hints is not none}>
+    if @hints is some(hints) { <HintsPanel name={@host.first_name} hints={hints}/> }
     <section class="panel habits" aria-label="{@host.first_name}'s habits">
       <Dossier habits={game.dossier}/>
     </section>
@@ -44,8 +44,8 @@ view DoorButtons() {
   </div>
 }
 
-view Coaching(name: Str, hints: Hints) {
-  <div class="panel coaching">
+view HintsPanel(name: Str, hints: Hints) {
+  <div class="panel hints">
     <Commentary name={name} clue={hints.clue} gives_reasons={game.show.gives_reasons()}/>
     if hints.price is some(price) {
       <p class="price">"Door {price.door} is worth {rough_dollars(price.worth)} now."</p>

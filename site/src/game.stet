@@ -20,7 +20,7 @@ pub live round = @show.round()
 pub live dossier = @show.dossier()
 pub live winnings = @show.winnings()
 pub live is_practice = @show.is_practice()
-pub live is_under_way = @show.is_under_way()
+pub live has_match_to_lose = @show.has_match_to_lose()
 pub live is_running = @phase == :playing and not @is_paused
 pub live move_on_label = if @show.contest.is_over() { "Final score" } else { "Next round" }
 
@@ -85,7 +85,7 @@ task play {
 
 // A match isn't saved, so the browser asks before it reloads or closes the page on a real one.
 task guard_the_match {
-  run while @is_under_way
+  run while @has_match_to_lose
 
   await router.ask_before_leaving("Leave this match?")
 }

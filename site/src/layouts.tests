@@ -43,7 +43,7 @@ test "on the smallest phones, a practice's odds and clue show with the doors and
   tab.click("Practice with Monty")
   tab.tap("Pick door 7")
   top = stage_top(tab)
-  parts = "{real_parts}, .odds, .coaching"
+  parts = "{real_parts}, .odds, .hints"
   wait(2s)
   expect screen.shows(tab, parts) and stage_top(tab) == top
   tab.tap("Pause")
@@ -71,7 +71,7 @@ fn screens_that_hide(tab: BrowserTab, parts: Str) -> List<Screen> {
 test "in every window that's big enough, all that a round needs shows at each of its moments" {
   set_time_limit(5m)
   tab = open_on(Screen { width: 1280, height: 800 }, each(true, false))
-  (button, hints) = each(("Play against", ""), ("Practice with", ", .odds, .coaching"))
+  (button, hints) = each(("Play against", ""), ("Practice with", ", .odds, .hints"))
   parts = "{real_parts}, header button{hints}"
   tab.click("The Stranger")
   tab.click("{button} The Stranger")
@@ -110,7 +110,7 @@ test "the stage and the button fit a phone together, upright or on its side" {
 
 // Whether the clue and the price are inside their panel, and clear of each other.
 fn holds_its_words(tab: BrowserTab) -> Bool {
-  panel = tab.bounding_box(css(".coaching"))
+  panel = tab.bounding_box(css(".hints"))
   lines = tab.bounding_boxes(css(".commentary *, .price"))
   every i, line in lines {
     panel.y <= line.y
@@ -126,7 +126,7 @@ test "all through a practice round, the stage, odds, clue and a steady button sh
   tab = start_practice(:stranger)
   tab.resize(width, height)
   tab.click("Pick door 7")
-  parts = ".theater, .odds, .coaching, .controls button"
+  parts = ".theater, .odds, .hints, .controls button"
   buzzer = tab.bounding_box(css(".buzzer"))
   tab.press("p")
   buttons = tab.bounding_boxes(css(".controls button"))

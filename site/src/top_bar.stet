@@ -12,7 +12,7 @@ action ask_to_leave() {
   skip if running
 
   game.pause()
-  if not game.is_under_way { return game.leave() }
+  if not game.has_match_to_lose { return game.leave() }
   (question, detail, decline) = if game.show.contest.is_over() {
     ("Leave without seeing your final score?", "Your winnings count either way.", "Stay")
   } else {

@@ -2,12 +2,13 @@
 import icons { Icon }
 import ../art/scene { Scene }
 import ../art/theater { Theater }
+import ../commentary { Commentary }
 import ../game
+import ../odds_row { OddsRow }
 import ../rules/clues { Clue, clues_in }
 import ../rules/round { Outcome, Round }
 import ../words { seconds }
-import ./commentary { Commentary }
-import ./evidence { Evidence, OddsRow }
+import ./evidence { Evidence }
 import ./playhead { playhead }
 import ./timing { Timing }
 

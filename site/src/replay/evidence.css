@@ -1,11 +1,4 @@
-.odds, .evidence, .key { background: #0f0717; }
-
-/* layouts.css keeps --odds-room for this row in a practice. */
-.odds { margin: 0; padding-block: 0.3rem; list-style: none; }
-.odds li { margin: 0; font-weight: 700; font-variant-numeric: tabular-nums; text-align: center; }
-.odds .chosen { color: var(--mint); }
-.odds .prized { color: var(--gold); }
-.gone { color: #9a82b3; font-size: 0.8em; font-weight: 400; }
+.evidence, .key { background: #0f0717; }
 
 .evidence {
   position: relative;
@@ -67,6 +60,5 @@ path, polyline, polygon {
 
 /* Phone, as in layouts.css */
 @media (width <= 640px) {
-  .odds { font-size: 0.68rem; }
   .evidence { height: 14rem; }
 }

@@ -4,23 +4,7 @@ import ../press
 import ../rules/doors { all_doors }
 import ../rules/replay { Reading, Replay }
 import ../rules/round { Outcome }
-import ../words { percent }
 import ./shapes { height, ribbon, tick_seconds, time_y, trail }
-
-// An outcome picks out the player's door and the prize's, which is for a replay alone.
-pub view OddsRow(reading: Reading, outcome: Outcome?) {
-  <ol class="door-columns odds" aria-label="Each door's odds at this moment">
-    for door in all_doors {
-      <li class.chosen={outcome?.choice == door} class.prized={outcome?.prize_door == door}>
-        if reading.stage.is_open(door) {
-          <span class="gone">"goat"</span>
-        } else {
-          {percent(reading.odds.of(door))}
-        }
-      </li>
-    }
-  </ol>
-}
 
 pub view Evidence(replay: Replay, outcome: Outcome, at: Int, on.seek: Int) {
   fn seek_to(event: PointerEvent) {

@@ -57,8 +57,8 @@ pub type Show {
   }
   // Nothing but walking out can take a real match from a player who hasn't seen its summary.
   claim every method except [walk_out] {
-    if old @is_under_way() {
-      @contest.continues(old @contest) and (@is_under_way() or @phase == :summary)
+    if old @has_match_to_lose() {
+      @contest.continues(old @contest) and (@has_match_to_lose() or @phase == :summary)
     }
   }
   // A match that has been left can't be taken up again.
@@ -76,8 +76,8 @@ pub fn Show.new() -> Show { Show { phase: :lobby, contest: Contest(:monty, 0) } 
 
 pub fn Show.is_practice(self) -> Bool { @phase != :lobby and @contest.mode == :practice }
 
-// Whether there's a real match whose summary the player hasn't seen, and so something to lose.
-pub fn Show.is_under_way(self) -> Bool {
+// Whether there's a real match whose summary the player hasn't seen. A practice is nothing to lose.
+pub fn Show.has_match_to_lose(self) -> Bool {
   spec is_real = @contest.mode == :real
   claim if @phase is :picking | :playing | :drumroll | :result { result == is_real }
   claim if @phase is :lobby | :summary { not result }
@@ -168,9 +168,9 @@ pub fn Show.play_again(edit self, mode: Mode, seed: Int) {
 
 // Goes back to the lobby, unless that would lose a real match or skip its summary.
 pub fn Show.leave(edit self) {
-  claim if old @is_under_way() { identical(self, old self) } else { @phase == :lobby }
+  claim if old @has_match_to_lose() { identical(self, old self) } else { @phase == :lobby }
 
-  if not @is_under_way() { @phase = :lobby }
+  if not @has_match_to_lose() { @phase = :lobby }
 }
 
 // Gives the match up. A claim in app.stet says that the player is asked first.

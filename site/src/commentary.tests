@@ -1,6 +1,6 @@
 import test_tabs { BrowserTab, css, wait }
-import ../helpers { go_onward, host_does, open_replay, start_match, text_of }
-import ../rules/hosts { Host }
+import ./helpers { go_onward, host_does, open_replay, start_match, text_of }
+import ./rules/hosts { Host }
 
 with test_tabs
 

@@ -1,6 +1,6 @@
-// Puts the latest clue into words.
-import ../rules/clues { Clue }
-import ../words { chance, percent }
+// Puts the latest clue into words, in a practice and in a replay.
+import ./rules/clues { Clue }
+import ./words { chance, percent }
 
 fn deed(clue: Clue) -> Text {
   match clue.move {
