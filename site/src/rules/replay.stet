@@ -6,6 +6,8 @@ import ./habits { Habits }
 import ./odds { Odds }
 import ./stage { Stage }
 
+part replay_spec
+
 // Nobody could be expected to take an offer that lasted less than this.
 const shortest_offer_ms = 200
 
@@ -62,27 +64,6 @@ pub fn Replay.new(habits: Habits, footage: Footage, length: Int) -> Replay {
   Replay { habits, readings, length }
 }
 
-// Two replays agree for as long as their footage does.
-pub proof fn same_shots_same_odds(
-  habits: Habits,
-  a: Footage,
-  a_length: Int,
-  b: Footage,
-  b_length: Int,
-  count: Int,
-) {
-  require 0 <= count <= min(a.shots.size, b.shots.size) and a.opening_stage == b.opening_stage
-  require every i in 0..count { a.shots[i] == b.shots[i] }
-  claim identical(
-    Replay(habits, a, a_length).readings[count],
-    Replay(habits, b, b_length).readings[count],
-  )
-
-  if count > 0 {
-    same_shots_same_odds(habits, a, a_length, b, b_length, count - 1)
-  }
-}
-
 pub fn Replay.reading_at(self, ms: Int) -> Reading {
   // It's the latest reading by then, and never one from the future.
   claim any i, reading in @readings {
@@ -95,16 +76,6 @@ pub fn Replay.reading_at(self, ms: Int) -> Reading {
 }
 
 pub fn Replay.final_reading(self) -> Reading { @readings[@readings.size - 1] }
-
-// Whether a player had 0.2 s to take an offer: a press at any time in them would have got the same
-// door, worth no less. A millionth of a dollar is only the rounding of the arithmetic.
-pub spec fn Replay.gave_time_for(self, offer: Reading) -> Bool {
-  door = offer.stage.spotlight
-  offer.at + 200 <= @length and every ms in offer.at..offer.at + 200 {
-    @reading_at(ms).stage.spotlight == door
-      and @reading_at(ms).worth(door) >= offer.worth(door) - 1e-6
-  }
-}
 
 // Whether the round went on long enough after a reading, with its door lit and worth no less.
 fn Replay.offer_counts(self, index: Int) -> Bool {

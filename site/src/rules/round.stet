@@ -1,4 +1,4 @@
-// One round, from the player's first pick to their one press. Only this file can read where the
+// One round, from the player's first pick to their one press. Only this module can read where the
 // prize is, and it tells nobody but the host's dice until the round is over.
 import random
 import ./doors { Door, last_reveal }
@@ -6,6 +6,8 @@ import ./footage { Footage, Shot }
 import ./habits { Habits, Roll, certain }
 import ./replay { Replay, same_shots_same_odds }
 import ./stage { Move, Stage, entrance_ms, spotlight_ms }
+
+part round_spec, round_proofs
 
 // How long the player has to decide once there are only two doors.
 pub const last_call_ms = 6000
@@ -83,65 +85,6 @@ pub type Round {
     if old @outcome is not none { identical(self, old self) }
   }
 
-pub spec fn Round.hides_prize_at(self, door: Door) -> Bool { @prize_door == door }
-
-pub spec fn Round.has_seed(self, seed: Int) -> Bool {
-  identical(@dice_history[0], random.new(seed))
-}
-
-// When the host's move is over, and when the spotlight's turn on its door is.
-spec fn move_ends(stage: Stage) -> Int {
-  stage.move_since + if stage.opened.size == last_reveal { last_call_ms } else { stage.move_ms() }
-}
-
-spec fn light_ends(stage: Stage) -> Int { stage.spotlight_since + spotlight_ms }
-
-// Whether everything that was due by now has happened.
-pub spec fn Round.is_up_to_date(self) -> Bool {
-  @outcome?.ending == :timed_out or @clock < min(move_ends(@stage), light_ends(@stage))
-}
-
-// These three let a claim speak of what an edit would leave.
-fn with_move(take stage: Stage, move: Move, now: Int) -> Stage? {
-  if move == :open and not stage.may_open() { return none }
-  stage.begin(move, now)
-  stage
-}
-
-fn with_next_light(take stage: Stage, now: Int) -> Stage {
-  stage.move_spotlight(now)
-  stage
-}
-
-fn rolled(take dice: random.Rng) -> (Roll, random.Rng) {
-  roll = dice.below(certain)
-  (roll, dice)
-}
-
-// Whether `shot` is what comes next after `stage`. Its time depends only on what could be seen, and
-// the prize has a say in nothing but which move the habits choose.
-spec fn follows(
-  shot: Shot,
-  stage: Stage,
-  habits: Habits,
-  prize_door: Door,
-  dice: random.Rng,
-  dice_after: random.Rng,
-) -> Bool {
-  shot.at == min(move_ends(stage), light_ends(stage))
-    and shot.is_new_move == (shot.at == move_ends(stage))
-    and if shot.is_new_move {
-      with_move(stage, habits.choose(stage, prize_door, rolled(dice).0), shot.at) == shot.stage
-        and identical(dice_after, rolled(dice).1)
-    } else {
-      with_next_light(stage, shot.at) == shot.stage and identical(dice_after, dice)
-    }
-}
-
-spec fn Round.is_out_of_time(self) -> Bool {
-  @stage.opened.size == last_reveal and @clock == @stage.move_since + last_call_ms
-}
-
 pub fn Round.new(habits: Habits, prize_door: Door, pick: Door, seed: Int) -> Round {
   claim result.habits == habits and result.hides_prize_at(prize_door) and result.has_seed(seed)
   claim result.stage.pick == pick and not result.is_over() and result.is_up_to_date()
@@ -150,22 +93,6 @@ pub fn Round.new(habits: Habits, prize_door: Door, pick: Door, seed: Int) -> Rou
   footage = Footage { opening_stage: stage }
   dice = random.new(seed)
   Round { prize_door, dice, dice_history: proof_only([dice]), habits, stage, footage }
-}
-
-pub fn Round.is_over(self) -> Bool { @outcome is not none }
-
-pub fn Round.winnings(self) -> Int {
-  // The prize's door pays the prize, and nothing else pays anything.
-  claim result == if @outcome?.choice == @prize_door { @stage.prize() } else { 0 }
-
-  @outcome?.winnings() else 0
-}
-
-// The page has no other way to make a replay (package.stet), so it can't use the wrong habits.
-pub fn Round.replay(self) -> Replay {
-  claim identical(result, Replay(@habits, @footage, @clock))
-
-  Replay(@habits, @footage, @clock)
 }
 
 // The spotlight is dark while the host comes on, so a double click on a door can't spend the
@@ -182,29 +109,6 @@ pub fn Round.press(edit self) {
   @finish(if @stage.spotlight == @stage.pick { :stayed } else { :switched }, @stage.spotlight)
 }
 
-spec fn Round.is_in_same_move_as(self, earlier: Round) -> Bool {
-  not @is_over()
-    and @stage.opened == earlier.stage.opened
-    and @stage.host == earlier.stage.host
-    and move_ends(@stage) == move_ends(earlier.stage)
-    and every i in earlier.footage.shots.size..@footage.shots.size {
-      not @footage.shots[i].is_new_move
-    }
-}
-
-spec fn Round.is_one_move_on_from(self, earlier: Round) -> Bool {
-  (first, end) = (earlier.footage.shots.size, @footage.shots.size)
-  not @is_over()
-    and @stage.move_since == @clock
-    and (@stage.move == :open or @stage.opened == earlier.stage.opened)
-    and (any i in first..end { @footage.shots[i].is_new_move })
-    and every i in first..end {
-      if @footage.shots[i].is_new_move {
-        @footage.shots[i].at == @clock and @footage.is_clue(i) == earlier.stage.is_clue(@stage.move)
-      }
-    }
-}
-
 // Plays out everything that's due in the next `ms` milliseconds.
 pub fn Round.advance(edit self, ms: Int) {
   require ms >= 0
@@ -218,7 +122,8 @@ pub fn Round.advance(edit self, ms: Int) {
   claim @is_over() or @clock == old @clock + ms
   claim @is_over() or @clock < min(move_ends(@stage), light_ends(@stage))
 
-  // If the time ends just as the host's move does, he begins one more.
+  // This claim and the invariant are only aids to the proof of `advance_to_clue`. If the time ends
+  // just as the host's move does, he begins one more.
   claim if old @has_clue_to_come() and old @clock + ms == move_ends(old @stage) {
     @is_one_move_on_from(old self)
   }
@@ -238,13 +143,6 @@ pub fn Round.advance(edit self, ms: Int) {
 
 pub fn Round.has_clue_to_come(self) -> Bool { not @is_over() and not @stage.is_last_call() }
 
-// Whether there has been a clue since `earlier`, and no time has passed since the first such one.
-pub spec fn Round.is_at_first_clue_after(self, earlier: Round) -> Bool {
-  (first, end) = (earlier.footage.shots.size, @footage.shots.size)
-  (any i in first..end { @footage.is_clue(i) })
-    and every i in first..end { not @footage.is_clue(i) or @footage.shots[i].at == @clock }
-}
-
 // Lets time pass until the host's next clue.
 pub fn Round.advance_to_clue(edit self) {
   claim @outcome == old @outcome
@@ -262,6 +160,22 @@ pub fn Round.advance_to_clue(edit self) {
     @advance(@host_due() - @clock)
     if before.is_clue(@stage.move) { return }
   }
+}
+
+pub fn Round.is_over(self) -> Bool { @outcome is not none }
+
+pub fn Round.winnings(self) -> Int {
+  // The prize's door pays the prize, and nothing else pays anything.
+  claim result == if @outcome?.choice == @prize_door { @stage.prize() } else { 0 }
+
+  @outcome?.winnings() else 0
+}
+
+// The page has no other way to make a replay (package.stet), so it can't use the wrong habits.
+pub fn Round.replay(self) -> Replay {
+  claim identical(result, Replay(@habits, @footage, @clock))
+
+  Replay(@habits, @footage, @clock)
 }
 
 // The time that's left to decide, once the host has opened all that he can.
@@ -299,47 +213,4 @@ fn Round.finish(edit self, ending: Ending, choice: Door) {
   proved require ending != :timed_out or @is_out_of_time()
 
   @outcome = Outcome { ending, choice, prize_door: @prize_door, stake: @stage.prize() }
-}
-
-// Whether two rounds were dealt and picked alike. Their time may have passed in any way.
-pub spec fn Round.has_same_deal(self, other: Round) -> Bool {
-  @habits == other.habits
-    and @prize_door == other.prize_door
-    and @stage.pick == other.stage.pick
-    and identical(@dice_history[0], other.dice_history[0])
-}
-
-pub proof fn same_deal_same_shots(a: Round, b: Round, count: Int) {
-  require a.has_same_deal(b) and 0 <= count <= min(a.footage.shots.size, b.footage.shots.size)
-  claim every i in 0..count { a.footage.shots[i] == b.footage.shots[i] }
-  claim identical(a.dice_history[count], b.dice_history[count])
-
-  if count > 0 { same_deal_same_shots(a, b, count - 1) }
-}
-
-// At any given time, the same things have happened in a round that was stepped as in one that was
-// watched, at whatever pace.
-pub proof fn stepping_changes_nothing(stepped: Round, watched: Round) {
-  require stepped.has_same_deal(watched) and stepped.clock == watched.clock
-  require stepped.is_up_to_date() and watched.is_up_to_date()
-  require not stepped.is_over() and not watched.is_over()
-  claim stepped.footage == watched.footage and stepped.stage == watched.stage
-
-  same_deal_same_shots(
-    stepped,
-    watched,
-    min(stepped.footage.shots.size, watched.footage.shots.size),
-  )
-}
-
-// The odds of a round in play are the ones that its replay gives for that moment, whatever comes
-// next.
-pub proof fn odds_in_play_are_the_replays(now: Round, later: Round) {
-  require now.has_same_deal(later) and now.footage.shots.size <= later.footage.shots.size
-  require now.is_up_to_date() and not now.is_over()
-  claim identical(now.replay().reading_at(now.clock), later.replay().reading_at(now.clock))
-
-  spec count = now.footage.shots.size
-  same_deal_same_shots(now, later, count)
-  same_shots_same_odds(now.habits, now.footage, now.clock, later.footage, later.clock, count)
 }

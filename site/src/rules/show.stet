@@ -38,11 +38,10 @@ pub type Show {
   claim every method {
     if old @phase == :drumroll { identical(@contest, old @contest) }
   }
-  // It's one match from the first pick to the summary, unless the player walks out.
-  claim every method {
-    if old @is_in_match() { @contest.continues(old @contest) }
-  }
+  // It's one match until the next is dealt. Only these two deal one, and their own claims say that
+  // they do so only from the lobby and the summary.
   claim every method except [start, play_again] { @contest.continues(old @contest) }
+  // The only ways back to the lobby are to leave and to walk out.
   claim every method except [leave, walk_out] {
     if @phase == :lobby { old @phase == :lobby }
   }
@@ -57,16 +56,12 @@ pub type Show {
   }
   // Nothing but walking out can take a real match from a player who hasn't seen its summary.
   claim every method except [walk_out] {
-    if old @has_match_to_lose() {
-      @contest.continues(old @contest) and (@has_match_to_lose() or @phase == :summary)
-    }
+    if old @has_match_to_lose() { @has_match_to_lose() or @phase == :summary }
   }
   // A match that has been left can't be taken up again.
   claim every method except [start] {
     if old @phase == :lobby { @phase == :lobby }
   }
-
-spec fn Show.is_in_match(self) -> Bool { @phase is not (:lobby | :summary) }
 
 spec fn Show.is_at_start_of(self, contest: Contest) -> Bool {
   @phase == :picking and identical(@contest, contest)
