@@ -134,6 +134,7 @@ test "the Stranger's habits are kept back until the end, and Play again starts a
   _ = play_match(tab)
   expect tab.is_visible("The Stranger, unmasked")
     and not tab.is_visible("His pauses mean something")
+  expect tab.has_text(css(".remarks"), "your choices were worth $")
   tab.click("Play again")
   expect text_of(tab, ".standing span") == "Round 1 of 5|Won $0"
 }
