@@ -179,7 +179,7 @@
 /* ---- The trims ---- */
 
 /* A view's own style sheet comes after this one, so a selector here names a parent in order to win.
-   Where two trims differ, the later one does. */
+   Where two trims set the same thing, the later one wins. */
 
 :root { --page-top: 0.7rem; --page-side: 1rem; --page-gap: 0.8rem; --console-gap: 0.8rem; }
 
