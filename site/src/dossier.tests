@@ -1,6 +1,8 @@
 // These hold the habits that the page lists against the odds that it shows.
 import test_tabs { BrowserTab, css, wait }
-import ./helpers { go_onward, hurry_through_match, open_game, start_match, start_practice, text_of, wait_for_result }
+import ./helpers {
+  go_onward, hurry_through_match, open_game, start_match, start_practice, text_of, wait_for_result,
+}
 import ./rules/doors { all_doors }
 import ./rules/habits { Glancing, Opening, Pausing }
 import ./rules/hosts { Host }

@@ -1,5 +1,8 @@
 import test_tabs { BrowserTab, css, wait }
-import ./helpers { doors_with, host_does, host_door, hurry_through_round, press_on, start_match, start_practice, start_round, text_of, wait_until }
+import ./helpers {
+  doors_with, host_does, host_door, hurry_through_round, press_on, start_match, start_practice,
+  start_round, text_of, wait_until,
+}
 import ./helpers/deals { Deal }
 import ./rules/hosts { Host }
 

@@ -1,6 +1,9 @@
 // A round fits the window (layouts.css), and the page holds still while it does.
 import test_tabs { BrowserTab, css, wait }
-import ./helpers { doors_with, hurry_to_last_drumroll, open_game, open_replay, press_on, start_match, start_practice, text_of, wait_for_result, wait_until }
+import ./helpers {
+  doors_with, hurry_to_last_drumroll, open_game, open_replay, press_on, start_match, start_practice,
+  text_of, wait_for_result, wait_until,
+}
 import ./helpers/screens { Screen, fits_across, open_on, real_parts, stage_top, windows }
 
 with test_tabs

@@ -1,6 +1,10 @@
 // Leaving a match, by "Back to the hosts", a reload or closing the tab.
 import test_tabs { css, open_tab, wait }
-import ./helpers { asks_before_reload, doors_with, hurry_through_match, hurry_through_round, hurry_to_last_drumroll, is_moving, open_game, start_match, start_practice, start_round, switch_to, text_of, wait_for_result, wait_until }
+import ./helpers {
+  asks_before_reload, doors_with, hurry_through_match, hurry_through_round, hurry_to_last_drumroll,
+  is_moving, open_game, start_match, start_practice, start_round, switch_to, text_of,
+  wait_for_result, wait_until,
+}
 
 with test_tabs
 

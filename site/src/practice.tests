@@ -1,6 +1,9 @@
 // A practice's hints, and how it's kept apart from a real match. Next clue is in stepping.tests.
 import test_tabs { BrowserTab, css, wait }
-import ./helpers { asks_before_reload, doors_with, frame, go_onward, hurry_through_match, hurry_through_round, open_game, open_replay, start_practice, switch_to, text_of, wait_until }
+import ./helpers {
+  asks_before_reload, doors_with, frame, go_onward, hurry_through_match, hurry_through_round,
+  open_game, open_replay, start_practice, switch_to, text_of, wait_until,
+}
 import ./rules/hosts { Host }
 
 with test_tabs

@@ -1,6 +1,9 @@
 // What counts as a press, by mouse, finger or key, and what a double click does.
 import test_tabs { BrowserTab, css, wait }
-import ./helpers { doors_with, is_moving, onward_label, open_game, press_on, start_round, text_of, wait_for_result, wait_until }
+import ./helpers {
+  doors_with, is_moving, onward_label, open_game, press_on, start_round, text_of, wait_for_result,
+  wait_until,
+}
 import ./helpers/pointers { Place, Pointer, middle_of }
 import ./helpers/screens { Screen, fits_across, open_on, real_parts, stage_top }
 

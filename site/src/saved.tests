@@ -1,5 +1,7 @@
 import test_tabs { css, open_tab, wait }
-import ./helpers { hurry_through_match, hurry_through_round, open_game, start_match, text_of, wait_for_result }
+import ./helpers {
+  hurry_through_match, hurry_through_round, open_game, start_match, text_of, wait_for_result,
+}
 
 with test_tabs
 

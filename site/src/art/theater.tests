@@ -1,5 +1,8 @@
 import test_tabs { BoundingBox, BrowserTab, css, wait }
-import ../helpers { doors_with, host_does, host_door, start_match, start_practice, start_round, switch_to, text_of, wait_until }
+import ../helpers {
+  doors_with, host_does, host_door, start_match, start_practice, start_round, switch_to, text_of,
+  wait_until,
+}
 import ../helpers/deals { Deal }
 import ../helpers/screens { Screen, windows }
 import ../rules/doors { Door }

@@ -1,5 +1,8 @@
 import test_tabs { BrowserTab, css, wait }
-import ../helpers { doors_with, hurry_through_round, open_replay, start_match, start_practice, start_round, text_of, wait_until }
+import ../helpers {
+  doors_with, hurry_through_round, open_replay, start_match, start_practice, start_round, text_of,
+  wait_until,
+}
 import ../helpers/deals { Deal }
 import ../rules/habits { Habits }
 import ../rules/helpers as rules
